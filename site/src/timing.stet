@@ -1,0 +1,56 @@
+// When each foot strikes. Everything that the page plays or draws comes from strike_times.
+
+// Feet are numbered from the head, starting at 0.
+pub type Foot = Size
+
+// The follower waits for the leader. A leader is always nearer the head, so no list of links can
+// form a loop.
+pub data Link { leader: Foot, follower: Foot } where leader < follower
+
+// The link that joins two feet, whichever of them is named first.
+pub fn link_between(one: Foot, other: Foot) -> Link? {
+  claim (result is none) == (one == other)
+
+  if one == other { return none }
+  Link { leader: min(one, other), follower: max(one, other) }
+}
+
+// The rule of the game: each foot strikes its own pause after the last foot that it waits for, or
+// after tick 0 if it waits for none.
+pub spec fn keeps_time(links: [Link], pauses: [Int], times: [Int]) -> Bool {
+  times.size == pauses.size and every foot in 0..times.size {
+    strikes_on_cue(links, times, foot, times[foot] - pauses[foot])
+  }
+}
+
+// No leader strikes after the cue, and the cue is either tick 0 or a leader's strike.
+pub spec fn strikes_on_cue(links: [Link], times: [Int], foot: Int, cue: Int) -> Bool {
+  cue >= 0
+    and foot <= times.size
+    and (every link in links {
+      if link.follower == foot { times[link.leader] <= cue }
+    })
+    and (cue == 0 or any link in links { link.follower == foot and times[link.leader] == cue })
+}
+
+// The tick at which a foot has nobody left to wait for.
+pub fn cue_time(links: [Link], times: [Int], foot: Foot) -> Int {
+  require foot <= times.size
+  claim strikes_on_cue(links, times, foot, result)
+
+  var cue = 0
+  for link in links {
+    if link.follower == foot { cue = max(cue, times[link.leader]) }
+  }
+
+  cue
+}
+
+pub fn strike_times(links: [Link], pauses: [Int]) -> List<Int> {
+  claim keeps_time(links, pauses, result)
+
+  var times = List<Int>()
+  for foot, pause in pauses { times.push(cue_time(links, times, foot) + pause) }
+
+  times
+}
