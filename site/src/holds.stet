@@ -1,0 +1,61 @@
+// The player's experiment: one or two feet that are held back.
+import ./timing { Foot, Link, strike_times }
+
+pub data Hold { key foot: Foot, ticks: Int } where ticks >= 1
+
+// The most ticks that a centipede can be held for in one take. Two holds have to share them.
+pub type Patience = Int where it >= 2
+
+pub type Holds { pub readonly patience: Patience, pub readonly held: List<Hold> = [] }
+  claim @held.size <= 2
+  claim every hold in @held { hold.ticks <= @patience }
+  claim if @held.size == 2 {
+    @held[0].foot != @held[1].foot and @held[0].ticks + @held[1].ticks <= @patience
+  }
+
+pub fn Holds.new(patience: Patience) -> Holds { Holds { patience } }
+
+pub fn Holds.has(self, foot: Foot) -> Bool { @held.any(hold => hold.foot == foot) }
+
+// Holds a foot, or lets it go. A third foot takes the place of the one that was held first.
+pub fn Holds.toggle(edit self, foot: Foot) {
+  claim @has(foot) == not old @has(foot)
+
+  if @held.find_where(hold => hold.foot == foot) is some(index) {
+    _ = @held.remove(index)
+    return
+  }
+
+  added = Hold { foot, ticks: max(1, @patience / 3) }
+  @held = if @held.last() is some(kept) {
+    [squeezed(kept, @patience - added.ticks), added]
+  } else {
+    [added]
+  }
+}
+
+// Changes how long a held foot is held for. The other hold gives way if they don't both fit.
+pub fn Holds.set_ticks(edit self, foot: Foot, wanted: Int) {
+  index = @held.find_where(hold => hold.foot == foot) else return
+  is_shared = @held.size == 2
+  ticks = wanted.clamp(1, if is_shared { @patience - 1 } else { @patience })
+  @held[index] = Hold { foot, ticks }
+  if is_shared {
+    @held[1 - index] = squeezed(@held[1 - index], @patience - ticks)
+  }
+}
+
+fn squeezed(hold: Hold, room: Int) -> Hold { Hold { ..hold, ticks: min(hold.ticks, room) } }
+
+pub fn ticks_held(holds: [Hold], foot: Foot) -> Int {
+  holds.first_where(hold => hold.foot == foot)?.ticks else 0
+}
+
+// A hold makes its foot's pause that much longer.
+pub fn held_pauses(pauses: [Int], holds: [Hold]) -> List<Int> {
+  List.filled_by(pauses.size, foot => pauses[foot] + ticks_held(holds, foot))
+}
+
+pub fn held_times(links: [Link], pauses: [Int], holds: [Hold]) -> List<Int> {
+  strike_times(links, held_pauses(pauses, holds))
+}
