@@ -1,0 +1,113 @@
+// Proofs that find_mistake is fair. None of this is built into the page.
+import ./answer { has_chain, implies }
+import ./timing { Foot, Link, keeps_time, strikes_on_cue }
+
+spec fn are_positive(pauses: [Int]) -> Bool {
+  every pause in pauses { pause >= 1 }
+}
+
+// An accepted drawing strikes just as the centipede does, whatever the pauses and the holds.
+pub proof fn accepted_sounds_the_same(
+  truth: [Link],
+  drawing: [Link],
+  pauses: [Int],
+  real: [Int],
+  drawn: [Int],
+) {
+  require implies(truth, drawing) and implies(drawing, truth) and are_positive(pauses)
+  require keeps_time(truth, pauses, real) and keeps_time(drawing, pauses, drawn)
+  claim real == drawn
+
+  prove every foot in 0..pauses.size { real[foot] == drawn[foot] } by {
+    implied_links_add_nothing(truth, drawing, pauses, real, drawn, foot)
+    implied_links_add_nothing(drawing, truth, pauses, drawn, real, foot)
+  }
+}
+
+// A refused drawing can be heard to be wrong. Say that one side has a link that the other doesn't
+// imply. If its leader is held for as long as the fill lasts, its follower is late on the first
+// side and on time on the second.
+pub proof fn mistake_can_be_heard(
+  having: [Link],
+  lacking: [Link],
+  link: Link,
+  pauses: [Int],
+  held: [Int],
+  original: [Int],
+  having_held: [Int],
+  lacking_held: [Int],
+) {
+  require having.has(link) and not has_chain(lacking, link.follower, link.leader)
+  require link.follower < pauses.size and are_positive(held)
+  require differ_only_at(pauses, held, link.leader)
+  require keeps_time(lacking, pauses, original) and held[link.leader] >= original[link.follower]
+  require keeps_time(having, held, having_held) and keeps_time(lacking, held, lacking_held)
+  claim having_held[link.follower] > original[link.follower]
+  claim lacking_held[link.follower] == original[link.follower]
+
+  only_followers_move(lacking, pauses, held, original, lacking_held, link.leader, link.follower)
+}
+
+spec fn differ_only_at(pauses: [Int], held: [Int], leader: Foot) -> Bool {
+  held.size == pauses.size
+    and every foot in 0..held.size { foot == leader or held[foot] == pauses[foot] }
+}
+
+// Holding a foot never moves one that doesn't wait for it.
+pub proof fn only_followers_move(
+  links: [Link],
+  pauses: [Int],
+  held: [Int],
+  original: [Int],
+  heard: [Int],
+  leader: Foot,
+  foot: Foot,
+) {
+  require keeps_time(links, pauses, original) and keeps_time(links, held, heard)
+  require differ_only_at(pauses, held, leader)
+  require foot < pauses.size and foot != leader and not has_chain(links, foot, leader)
+  claim heard[foot] == original[foot]
+  decreases foot
+
+  prove every link in links {
+    if link.follower == foot { heard[link.leader] == original[link.leader] }
+  } by {
+    only_followers_move(links, pauses, held, original, heard, leader, link.leader)
+  }
+}
+
+proof fn chain_takes_time(links: [Link], pauses: [Int], times: [Int], foot: Foot, leader: Foot) {
+  require keeps_time(links, pauses, times) and are_positive(pauses)
+  require foot < times.size and has_chain(links, foot, leader)
+  claim leader < foot and times[leader] + pauses[foot] <= times[foot]
+  decreases foot
+
+  prove every link in links {
+    if link.follower == foot and has_chain(links, link.leader, leader) {
+      leader < foot and times[leader] <= times[link.leader]
+    }
+  } by {
+    chain_takes_time(links, pauses, times, link.leader, leader)
+  }
+}
+
+proof fn implied_links_add_nothing(
+  links: [Link],
+  implied: [Link],
+  pauses: [Int],
+  times: [Int],
+  implied_times: [Int],
+  foot: Foot,
+) {
+  require implies(links, implied) and are_positive(pauses) and foot < pauses.size
+  require keeps_time(links, pauses, times) and keeps_time(implied, pauses, implied_times)
+  claim implied_times[foot] <= times[foot]
+  decreases foot
+
+  prove every link in implied {
+    if link.follower == foot { implied_times[link.leader] + pauses[foot] <= times[foot] }
+  } by {
+    implied_links_add_nothing(links, implied, pauses, times, implied_times, link.leader)
+    chain_takes_time(links, pauses, times, foot, link.leader)
+  }
+}
