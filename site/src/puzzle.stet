@@ -1,0 +1,42 @@
+// One centipede's fill. A Puzzle can't be made unless it can be solved.
+import ./holds { Hold, Patience, held_times }
+import ./roll { is_even }
+import ./timing { Link, keeps_time, strike_times }
+
+pub const most_feet = 10
+pub const longest_pause = 9
+
+pub fn are_allowed(pauses: [Int]) -> Bool { pauses.all(pause => 1 <= pause <= longest_pause) }
+
+pub type Puzzle {
+  pub readonly links: List<Link>,
+  // These are the pauses and the strikes of the stumble.
+  pub readonly pauses: List<Int>,
+  pub readonly times: List<Int>,
+  // These are the pauses and the strikes of one even roll. There may be others.
+  pub readonly cure: List<Int>,
+  pub readonly cured_times: List<Int>,
+  pub readonly patience: Patience,
+}
+  claim 2 <= @pauses.size <= most_feet and @cure.size == @pauses.size
+  claim every link in @links { link.follower < @pauses.size }
+  claim are_allowed(@pauses) and are_allowed(@cure)
+  claim keeps_time(@links, @pauses, @times) and not is_even(@times)
+  claim keeps_time(@links, @cure, @cured_times) and is_even(@cured_times)
+  // A foot can be held for as long as the whole fill, which is enough to expose any link.
+  claim every time in @times { time <= @patience }
+
+pub fn Puzzle.checked(links: [Link], pauses: [Int], cure: [Int]) -> Puzzle? {
+  if not 2 <= pauses.size <= most_feet or cure.size != pauses.size { return none }
+  if links.any(link => link.follower >= pauses.size) { return none }
+  if not are_allowed(pauses) or not are_allowed(cure) { return none }
+
+  times = strike_times(links, pauses)
+  cured_times = strike_times(links, cure)
+  if is_even(times) or not is_even(cured_times) { return none }
+  Puzzle { links, pauses, times, cure, cured_times, patience: max(try times.max(), 2) }
+}
+
+pub fn Puzzle.feet(self) -> Size { @pauses.size }
+
+pub fn Puzzle.play(self, holds: [Hold]) -> List<Int> { held_times(@links, @pauses, holds) }

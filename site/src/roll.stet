@@ -1,0 +1,20 @@
+// What counts as an even roll.
+
+// The feet strike one at a time, in any order, with the same gap after each.
+pub fn is_even(times: [Int]) -> Bool {
+  first = times.min() else return false
+  last = times.max() else return false
+  if times.size < 2 { return false }
+  gap = (last - first) / (times.size - 1)
+  for beat in 0..times.size {
+    if not times.has(first + beat * gap) { return false }
+  }
+
+  gap >= 1
+}
+
+// The ticks from each beat to the next, in the order that they're heard.
+pub fn gaps(times: [Int]) -> List<Int> {
+  beats = times.sorted()
+  List.filled_by(max(beats.size - 1, 0), index => beats[index + 1] - beats[index])
+}
