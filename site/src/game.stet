@@ -1,0 +1,112 @@
+// One go at one centipede: listen and draw, then tune, then roll.
+import ./answer { find_mistake, implies }
+import ./evidence { Objection, Take, objections }
+import ./holds { Hold, Holds }
+import ./puzzle { Puzzle }
+import ./roll { is_even }
+import ./timing { Foot, Link, strike_times }
+import ./tuning { Tuning }
+
+pub type Phase = mapping | tuning | rolling
+
+pub type Verdict =
+  | right
+  // A take that the player has already heard rules the drawing out.
+  | contradicted(take_number: Size)
+  // The drawing fitted every take, so the centipede has added one that it doesn't fit.
+  | refuted(take_number: Size)
+
+pub type Game {
+  pub readonly puzzle: Puzzle,
+  // The holds of each take that has been heard. Take 0 is the original.
+  pub readonly takes: List<List<Hold>> = [[]],
+  pub readonly drawing: List<Link> = [],
+  is_mapped: Bool = false,
+  pub readonly tuning: Tuning,
+  pub readonly was_refuted: Bool = false,
+  pub readonly was_hinted: Bool = false,
+}
+  // Nobody gets past the drawing with a wrong one, or changes a pause before then.
+  claim if @is_mapped {
+    implies(@drawing, @puzzle.links) and implies(@puzzle.links, @drawing)
+  }
+  claim @is_mapped or @tuning.pauses == @puzzle.pauses
+
+pub fn Game.new(puzzle: Puzzle) -> Game { Game { puzzle, tuning: Tuning(puzzle) } }
+
+pub fn Game.tuned_times(self) -> List<Int> { strike_times(@puzzle.links, @tuning.pauses) }
+
+pub fn Game.phase(self) -> Phase {
+  if not @is_mapped { return :mapping }
+  if is_even(@tuned_times()) { :rolling } else { :tuning }
+}
+
+pub fn Game.takes_used(self) -> Int { @takes.size - 1 }
+
+pub fn Game.heard(self, take_number: Size) -> Take {
+  Take { holds: @takes[take_number], times: @puzzle.play(@takes[take_number]) }
+}
+
+pub fn Game.objections_from(self, take_number: Size) -> List<Objection> {
+  objections(@drawing, @puzzle.times, @heard(take_number))
+}
+
+pub fn Game.find_take(self, holds: [Hold]) -> Size? {
+  @takes.find(holds.sorted_by(hold => hold.foot))
+}
+
+// Records a take. Hearing the same one again is free.
+pub fn Game.listen(edit self, holds: Holds) {
+  if @is_mapped or @find_take(holds.held) is not none { return }
+  @takes.push(holds.held.sorted_by(hold => hold.foot))
+}
+
+pub fn Game.toggle_link(edit self, link: Link) {
+  if @is_mapped or link.follower >= @puzzle.feet() { return }
+  if @drawing.has(link) { @drawing.retain(other => other != link) } else { @drawing.push(link) }
+}
+
+pub fn Game.check(edit self) -> Verdict {
+  claim (result is :right)
+    == (implies(@drawing, @puzzle.links) and implies(@puzzle.links, @drawing))
+  claim if result is :right { @is_mapped }
+  claim @drawing == old @drawing
+
+  mistake = find_mistake(@puzzle.links, @drawing) else {
+    @is_mapped = true
+    return :right
+  }
+
+  for number in 0..@takes.size {
+    if not @objections_from(number).is_empty() { return :contradicted(number) }
+  }
+
+  @was_refuted = true
+  @takes.push([Hold { foot: mistake.leader, ticks: @puzzle.patience }])
+  :refuted(@takes.size - 1)
+}
+
+pub fn Game.set_pause(edit self, foot: Foot, pause: Int) {
+  if @phase() is :tuning { @tuning.set(foot, pause) }
+}
+
+pub fn Game.reset_pauses(edit self) {
+  if @phase() is :tuning { @tuning.reset() }
+}
+
+pub fn Game.follow_hint(edit self) -> Foot? {
+  if @phase() is not :tuning { return none }
+  @was_hinted = true
+  @tuning.follow_hint()
+}
+
+pub type Star = few_takes | no_guessing | no_hints
+
+pub fn Game.stars(self, par: Int) -> List<Star> {
+  if @phase() is not :rolling { return [] }
+  Star.all.filter(star => match star {
+    :few_takes => @takes_used() <= par
+    :no_guessing => not @was_refuted
+    :no_hints => not @was_hinted
+  })
+}
