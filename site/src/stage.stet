@@ -1,0 +1,62 @@
+// The centipede at its drums. Real buttons lie over the picture, so that keys and screen readers
+// work as well as a pointer does.
+import ./centipede { Drum, Head, Leg, Segment, Tail }
+import ./holds { ticks_held }
+import ./layout { foot_spacing, foot_x, stage_height, stage_width }
+import ./notation { letter }
+import ./session
+import ./timing { Foot }
+
+live width = stage_width(session.feet)
+
+pub view Stage() {
+  <section class="stage" aria-label="Stage">
+    <Fireflies/>
+    <div class="picture" style.--aspect={@width / stage_height}>
+      <svg
+        viewBox="0 0 {@width} {stage_height}"
+        role="img"
+        aria-label="{session.level.title()}, a centipede with {session.feet} drums"
+      >
+        <Tail last_foot={session.feet - 1}/>
+        for foot in reverse 0..session.feet {
+          <Drum foot={foot} label={drum_label(foot)}/>
+          <Leg foot={foot} lift={20.0} is_held={session.holds.has(foot)}/>
+          <Segment foot={foot}/>
+        }
+        <Head is_happy={session.phase is :rolling}/>
+      </svg>
+      for foot in 0..session.feet { <FootButtons foot={foot}/> }
+    </div>
+  </section>
+}
+
+fn drum_label(foot: Foot) -> Text {
+  if session.holds.has(foot) { "+{ticks_held(session.holds.held, foot)}" } else { "" }
+}
+
+view FootButtons(foot: Foot) {
+  <div
+    class="buttons"
+    style.left="{100.0 * foot_x(foot) / @width}%"
+    style.width="{100.0 * foot_spacing / @width}%"
+  >
+    <button
+      class="plain on-drum"
+      aria-label="Hold {letter(foot)}"
+      aria-pressed={session.holds.has(foot)}
+      on.click={session.toggle_hold(foot)}
+    ></button>
+  </div>
+}
+
+view Fireflies() {
+  for index in 0..16 {
+    <span
+      class="firefly"
+      style.left="{(index * 37 + 3) % 98}%"
+      style.top="{(index * index * 13 + 9) % 70}%"
+      style.animation-delay="{index * -700}ms"
+    ></span>
+  }
+}
