@@ -16,7 +16,8 @@
   --good: #8fe3a4;
 }
 
-body { background: var(--night); color: var(--cream); }
+main.dark { background: none; color: inherit; }
+html, body { background: var(--night); color: var(--cream); }
 h1, h2 { font-family: var(--font-heading); }
 
 button:not(.plain, .primary, .danger, [role="tab"]) {

@@ -1,4 +1,8 @@
+import ./speaker { Speaker, WebSpeaker }
 import ./stage { Stage }
+import ./transport { Transport }
+
+with Speaker = WebSpeaker {}
 
 view Page() {
   <main class="dark">
@@ -6,5 +10,6 @@ view Page() {
       <h1>"The Centipede’s " <em>"Drum Roll"</em></h1>
     </header>
     <Stage/>
+    <Transport/>
   </main>
 }

@@ -11,6 +11,7 @@
 .boot, .barrel { fill: var(--foot); }
 .hoop { stroke: #0c1c1f55; stroke-width: 3; }
 .drumhead { fill: var(--cream); stroke: #8a6a48; stroke-width: 3; }
+.ripple { fill: #fff6; stroke: var(--foot); stroke-width: 5; }
 .shell-back { fill: var(--snail); stroke: #4d3583; stroke-width: 2; }
 .whorl { stroke: #4d3583; stroke-width: 2; }
 

@@ -78,12 +78,15 @@ view Snail() {
   </g>
 }
 
-pub view Drum(foot: Foot, label: Str) {
+pub view Drum(foot: Foot, label: Str, ring: F64) {
   <g transform="translate({foot_x(foot)} {drum_top})" class="drum foot-{foot}">
     <ellipse cy="44" rx="40" ry="9" fill="#000" opacity="0.3"/>
     <path class="barrel" d="M-35 0 L-30 38 Q0 52 30 38 L35 0 Z"/>
     <path class="hoop" d="M-30 37 Q0 51 30 37 M-27 6 l3 33 M27 6 l-3 33"/>
     <ellipse class="drumhead" rx="36" ry="9"/>
+    if ring > 0.0 {
+      <ellipse class="ripple" rx={72.0 - 36.0 * ring} ry={26.0 - 17.0 * ring} opacity={ring}/>
+    }
     <text class="letter drum-label" y="34">{label}</text>
   </g>
 }

@@ -2,6 +2,7 @@
 import ./game { Game }
 import ./holds { Holds }
 import ./levels { Level }
+import ./player
 import ./timing { Foot }
 
 pub var level = Level.band(:pip)
@@ -11,4 +12,16 @@ pub var holds = Holds(@game.puzzle.patience)
 pub live feet = @game.puzzle.feet()
 pub live phase = @game.phase()
 
-pub fn toggle_hold(foot: Foot) { @holds.toggle(foot) }
+pub fn toggle_hold(foot: Foot) {
+  player.stop()
+  @holds.toggle(foot)
+}
+
+pub fn play_or_stop() {
+  if player.is_playing { player.stop() } else { play() }
+}
+
+fn play() {
+  @game.listen(@holds)
+  player.compare(@game.puzzle.times, @game.puzzle.play(@holds.held))
+}

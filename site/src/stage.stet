@@ -2,8 +2,9 @@
 // work as well as a pointer does.
 import ./centipede { Drum, Head, Leg, Segment, Tail }
 import ./holds { ticks_held }
-import ./layout { foot_spacing, foot_x, stage_height, stage_width }
+import ./layout { boot_lift, drum_ring, foot_spacing, foot_x, stage_height, stage_width }
 import ./notation { letter }
+import ./player
 import ./session
 import ./timing { Foot }
 
@@ -20,15 +21,21 @@ pub view Stage() {
       >
         <Tail last_foot={session.feet - 1}/>
         for foot in reverse 0..session.feet {
-          <Drum foot={foot} label={drum_label(foot)}/>
-          <Leg foot={foot} lift={20.0} is_held={session.holds.has(foot)}/>
-          <Segment foot={foot}/>
+          <DrummingFoot foot={foot}/>
         }
         <Head is_happy={session.phase is :rolling}/>
       </svg>
       for foot in 0..session.feet { <FootButtons foot={foot}/> }
     </div>
   </section>
+}
+
+view DrummingFoot(foot: Foot) {
+  live since_strike = player.since_strike(foot)
+
+  <Drum foot={foot} label={drum_label(foot)} ring={drum_ring(@since_strike)}/>
+  <Leg foot={foot} lift={boot_lift(@since_strike)} is_held={session.holds.has(foot)}/>
+  <Segment foot={foot}/>
 }
 
 fn drum_label(foot: Foot) -> Text {
