@@ -2,5 +2,7 @@ main { display: grid; grid-template-columns: minmax(0, 1fr); gap: 10px; max-widt
 header { display: flex; flex-wrap: wrap; align-items: center; gap: 4px 16px; }
 h1 { margin: 0 auto 0 0; font-size: clamp(1.15rem, 4.6vw, 1.7rem); }
 h1 em { color: var(--gold); }
+.desk { display: grid; grid-template-columns: minmax(0, 1fr) minmax(320px, 36%); gap: 10px; }
 
+@media (max-width: 820px) { .desk { grid-template-columns: minmax(0, 1fr); } }
 @media (max-width: 600px) { main { padding-inline: 8px; } }

@@ -1,3 +1,6 @@
+import ./notebook { Notebook }
+import ./score { Score }
+import ./sliders { HoldSliders }
 import ./speaker { Speaker, WebSpeaker }
 import ./stage { Stage }
 import ./transport { Transport }
@@ -10,6 +13,15 @@ view Page() {
       <h1>"The Centipede’s " <em>"Drum Roll"</em></h1>
     </header>
     <Stage/>
-    <Transport/>
+    <div class="desk">
+      <section class="panel" aria-label="Score">
+        <Transport/>
+        <HoldSliders/>
+        <Score/>
+      </section>
+      <section class="panel" aria-label="Your answer" tabindex="-1">
+        <Notebook/>
+      </section>
+    </div>
   </main>
 }

@@ -1,5 +1,5 @@
 import test_tabs { css, open_tab, wait }
-import ./helpers { SilentSpeaker, drum_times, sounding, woodblock_times }
+import ./helpers { SilentSpeaker, drum_times, marks, sounding, woodblock_times }
 
 with test_tabs, Speaker = SilentSpeaker {}
 
@@ -38,4 +38,44 @@ test "stopping, or moving a snail, cuts the sound off" {
   expect sounding().size == 4
   tab.click(each("Stop", "Hold A"))
   expect sounding().is_empty() and tab.is_visible("Listen")
+}
+
+test "the score gives nothing away until a take has been heard" {
+  tab = open_tab("/")
+  tab.click("Hold A")
+  tab.click("Hold C")
+  tab.type("Ticks to hold A", "1")
+  expect tab.texts(css(".lateness")) == ["?", "?", "?", "?"]
+  expect marks(tab, ".beat") == [0, 0, 0, 0]
+  tab.click("Listen")
+  wait(900ms)
+  expect tab.texts(css(".lateness")) == ["1 late", "1 late", "?", "?"]
+  wait(2s)
+  expect tab.texts(css(".lateness")) == ["1 late", "1 late", "4 late", "4 late"]
+  expect marks(tab, ".ghost-beat") == [2, 4, 7, 9] and marks(tab, ".beat") == [3, 5, 11, 13]
+  expect marks(tab, ".held") == [2, 0, 8, 0] and marks(tab, ".held", "--to") == [3, 0, 11, 0]
+  expect marks(tab, ".waited") == [0, 4, 7, 9] and marks(tab, ".waited", "--to") == [0, 5, 8, 13]
+}
+
+test "one snail's slider pushes the other's down" {
+  tab = open_tab("/")
+  tab.click("Hold A")
+  tab.click("Hold C")
+  tab.type("Ticks to hold C", "8")
+  expect tab.value("Ticks to hold A") == "1" and tab.is_visible("Two snails share 9 ticks.")
+}
+
+test "the notebook lists each take once, and plays it again for free" {
+  tab = open_tab("/")
+  for label in ["Hold C", "Listen", "Stop", "Listen", "Hold C", "Hold B", "Listen", "Stop"] {
+    tab.click(label)
+  }
+
+  expect tab.texts(css(".take b")) == ["Held B by 3", "Held C by 3", "The original"]
+  expect tab.texts(css(".outcome")) == ["No other foot was late", "Late: D +3", "No foot held"]
+  tab.click(css(".take b", text: "Held C by 3"))
+  wait(3s)
+  expect drum_times() == [220, 440, 1100, 1320]
+  expect tab.texts(css(".lateness")) == ["on time", "on time", "3 late", "3 late"]
+  expect tab.is_visible("2 takes · par 3")
 }

@@ -1,3 +1,4 @@
+import test_tabs { BrowserTab, css }
 import ./music { Note }
 import ./speaker { Speaker }
 
@@ -15,4 +16,18 @@ pub fn drum_times() -> List<Int> {
 
 pub fn woodblock_times() -> List<Int> {
   sounding().filter(note => note.voice is :woodblock(_)).map(note => note.at)
+}
+
+// Reads a number such as --at from the style of one element.
+pub fn style_number(tab: BrowserTab, selector: Str, name: Str) -> Int? {
+  style = try tab.attribute(css(selector), "style")
+  (try style.cut_text("{name}:").1).cut(';').0.trim().to_int()
+}
+
+// Where one kind of mark is on each of Pip's rows in the score, or 0 for a row without one.
+pub fn marks(tab: BrowserTab, selector: Str, name: Str = "--at") -> List<Int> {
+  List.filled_by(4, foot => {
+    mark = ".staff.foot-{foot} {selector}"
+    if tab.count(css(mark)) == 0 { 0 } else { style_number(tab, mark, name) else -1 }
+  })
 }

@@ -15,6 +15,14 @@ pub type Holds { pub readonly patience: Patience, pub readonly held: List<Hold> 
 
 pub fn Holds.new(patience: Patience) -> Holds { Holds { patience } }
 
+// Sets up an earlier take's holds again.
+pub fn Holds.repeating(patience: Patience, earlier: [Hold]) -> Holds {
+  var holds = Holds(patience)
+  for hold in earlier { holds.toggle(hold.foot) }
+  for hold in earlier { holds.set_ticks(hold.foot, hold.ticks) }
+  holds
+}
+
 pub fn Holds.has(self, foot: Foot) -> Bool { @held.any(hold => hold.foot == foot) }
 
 // Holds a foot, or lets it go. A third foot takes the place of the one that was held first.
@@ -34,13 +42,16 @@ pub fn Holds.toggle(edit self, foot: Foot) {
   }
 }
 
+pub fn Holds.longest(self) -> Int {
+  if @held.size == 2 { @patience - 1 } else { @patience }
+}
+
 // Changes how long a held foot is held for. The other hold gives way if they don't both fit.
 pub fn Holds.set_ticks(edit self, foot: Foot, wanted: Int) {
   index = @held.find_where(hold => hold.foot == foot) else return
-  is_shared = @held.size == 2
-  ticks = wanted.clamp(1, if is_shared { @patience - 1 } else { @patience })
+  ticks = wanted.clamp(1, @longest())
   @held[index] = Hold { foot, ticks }
-  if is_shared {
+  if @held.size == 2 {
     @held[1 - index] = squeezed(@held[1 - index], @patience - ticks)
   }
 }

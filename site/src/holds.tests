@@ -30,3 +30,12 @@ test "holds add up along a chain, but not side by side" {
   expect held_times(links, [2, 5, 1, 2], [a, b]) == [4, 12, 5, 14]
   expect held_times(links, [2, 5, 1, 2], [b, c]) == [2, 10, 8, 12]
 }
+
+test "any two holds that fit can be set up again exactly" {
+  for first in 1..9 {
+    for second in 1..=9 - first {
+      earlier: List<Hold> = [Hold { foot: 0, ticks: first }, Hold { foot: 1, ticks: second }]
+      expect Holds.repeating(9, earlier).held == earlier
+    }
+  }
+}

@@ -1,0 +1,33 @@
+// Every take so far. Choosing one plays it again.
+import ./player
+import ./session
+import ./words
+
+pub view Notebook() {
+  <header class="panel-title">
+    <h2>"Notebook"</h2>
+    <span class="tally">
+      "{session.game.takes_used().with_noun("take", "takes")} · par {session.level.par()}"
+    </span>
+  </header>
+  <ol>
+    for number in reverse 0..session.game.takes.size { <li><Entry number={number}/></li> }
+  </ol>
+}
+
+view Entry(number: Size) {
+  live is_current = session.take_number == number
+
+  heard = session.game.heard(number)
+
+  <button class="plain take" aria-current={@is_current} on.click={session.replay(number)}>
+    <b>{words.take_title(heard.holds)}</b>
+    <span class="outcome">
+      if @is_current and player.is_playing {
+        "Listening…"
+      } else {
+        {words.knock_ons(session.game.puzzle.times, heard)}
+      }
+    </span>
+  </button>
+}
