@@ -1,3 +1,5 @@
+import ./caption { Caption }
+import ./drawing_panel { DrawingPanel }
 import ./notebook { Notebook }
 import ./score { Score }
 import ./sliders { HoldSliders }
@@ -13,6 +15,7 @@ view Page() {
       <h1>"The Centipede’s " <em>"Drum Roll"</em></h1>
     </header>
     <Stage/>
+    <Caption/>
     <div class="desk">
       <section class="panel" aria-label="Score">
         <Transport/>
@@ -20,6 +23,7 @@ view Page() {
         <Score/>
       </section>
       <section class="panel" aria-label="Your answer" tabindex="-1">
+        <DrawingPanel/>
         <Notebook/>
       </section>
     </div>

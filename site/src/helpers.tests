@@ -31,3 +31,10 @@ pub fn marks(tab: BrowserTab, selector: Str, name: Str = "--at") -> List<Int> {
     if tab.count(css(mark)) == 0 { 0 } else { style_number(tab, mark, name) else -1 }
   })
 }
+
+// Taps the letters of each pair, as in "AB AC".
+pub fn draw(tab: BrowserTab, pairs: Str) {
+  for name in pairs.replace(" ", "").chars { tab.click("Thread {name}") }
+}
+
+pub fn caption(tab: BrowserTab) -> Text { tab.texts(css(".caption")).join("") }

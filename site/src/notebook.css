@@ -4,3 +4,5 @@ li { margin: 0; }
 .take:hover { background: #ffffff17; }
 .take[aria-current="true"] { border-color: var(--snail); }
 .outcome { color: var(--faint); }
+.fit { display: flex; flex-basis: 100%; align-items: center; gap: 5px; color: var(--good); }
+.objection { color: var(--late); }

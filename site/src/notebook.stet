@@ -1,4 +1,5 @@
 // Every take so far. Choosing one plays it again.
+import icons { Icon }
 import ./player
 import ./session
 import ./words
@@ -29,5 +30,14 @@ view Entry(number: Size) {
         {words.knock_ons(session.game.puzzle.times, heard)}
       }
     </span>
+    if not session.threads.is_empty() { <Fit number={number}/> }
   </button>
+}
+
+view Fit(number: Size) {
+  if session.game.objections_from(number).first() is some(objection) {
+    <span class="fit objection"><Icon name={icons.x}/>{words.objection_sentence(objection)}</span>
+  } else {
+    <span class="fit"><Icon name={icons.check}/>"Fits your threads"</span>
+  }
 }

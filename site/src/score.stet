@@ -4,6 +4,7 @@ import ./notation { letter }
 import ./player
 import ./session
 import ./timing { Foot }
+import ./words
 
 // There's room for the longest hold, so the score keeps still from one take to the next.
 live last_tick = session.game.puzzle.patience * 2 + 1
@@ -61,11 +62,9 @@ view HeardRow(foot: Foot) {
     }
     <Beats original={original} now={heard}/>
   </div>
-  match heard {
-    none => <span class="lateness">"?"</span>
-    some(time) if time == original => <span class="lateness">"on time"</span>
-    some(time) => <span class="lateness late">"{time - original} late"</span>
-  }
+  <span class="lateness" class.late={(heard else original) > original}>
+    {heard.map(time => words.lateness(time - original)) else "?"}
+  </span>
 }
 
 view Beats(original: Int, now: Int?) {

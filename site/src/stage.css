@@ -21,6 +21,7 @@ svg { display: block; width: 100%; }
 
 .buttons { position: absolute; top: 37%; bottom: 2%; translate: -50%; }
 .buttons button { position: absolute; left: 0; width: 100%; min-height: 0; padding: 0; border-radius: 14px; background: none; }
+.on-letter { top: 0; height: 36%; cursor: crosshair; touch-action: none; }
 .on-drum { top: 36%; height: 64%; cursor: pointer; }
 @media (hover: hover) { .buttons button:hover { background: #ffffff1a; } }
 

@@ -2,10 +2,12 @@
 // work as well as a pointer does.
 import ./centipede { Drum, Head, Leg, Segment, Tail }
 import ./holds { ticks_held }
-import ./layout { boot_lift, drum_ring, foot_spacing, foot_x, stage_height, stage_width }
+import ./layout { Point, boot_lift, drum_ring, foot_spacing, foot_x, stage_height, stage_width }
 import ./notation { letter }
+import ./pen
 import ./player
 import ./session
+import ./threads { Threads }
 import ./timing { Foot }
 
 live width = stage_width(session.feet)
@@ -13,7 +15,13 @@ live width = stage_width(session.feet)
 pub view Stage() {
   <section class="stage" aria-label="Stage">
     <Fireflies/>
-    <div class="picture" style.--aspect={@width / stage_height}>
+    <div
+      class="picture"
+      style.--aspect={@width / stage_height}
+      on.pointermove={if pen.drag is not none { pen.move(event.id, point_of(event)) }}
+      on.pointerup={pen.release(event.id)}
+      on.pointercancel={pen.cancel()}
+    >
       <svg
         viewBox="0 0 {@width} {stage_height}"
         role="img"
@@ -24,10 +32,18 @@ pub view Stage() {
           <DrummingFoot foot={foot}/>
         }
         <Head is_happy={session.phase is :rolling}/>
+        <Threads/>
       </svg>
-      for foot in 0..session.feet { <FootButtons foot={foot}/> }
+      if session.phase is :mapping {
+        for foot in 0..session.feet { <FootButtons foot={foot}/> }
+      }
     </div>
   </section>
+}
+
+fn point_of(event: PointerEvent) -> Point {
+  scale = @width / event.width
+  Point { x: event.x * scale, y: event.y * scale }
 }
 
 view DrummingFoot(foot: Foot) {
@@ -48,6 +64,15 @@ view FootButtons(foot: Foot) {
     style.left="{100.0 * foot_x(foot) / @width}%"
     style.width="{100.0 * foot_spacing / @width}%"
   >
+    // The empty handler makes the button follow a drag, and a click with no count is from a key.
+    <button
+      class="plain on-letter"
+      aria-label="Thread {letter(foot)}"
+      aria-pressed={pen.picked == foot}
+      on.pointerdown={if event.button == 0 { pen.press(event.id, foot) }}
+      on.pointermove={}
+      on.click={if event.click_count == 0 { pen.pick(foot) }}
+    ></button>
     <button
       class="plain on-drum"
       aria-label="Hold {letter(foot)}"

@@ -1,0 +1,68 @@
+import test_tabs { css, open_tab, wait }
+import ./helpers { SilentSpeaker, caption, draw, drum_times }
+import ./layout { thread_path }
+import ./notation { links_of }
+import ./speaker { Speaker }
+
+with test_tabs, Speaker = SilentSpeaker {}
+
+test "two taps draw a thread in either order, and two more erase it" {
+  tab = open_tab("/")
+  draw(tab, "DC AB BB AC")
+  expect tab.texts(css(".drawn")) == ["B waits for A", "C waits for A", "D waits for C"]
+  draw(tab, "BA")
+  tab.click("Erase: C waits for A")
+  expect tab.texts(css(".drawn")) == ["D waits for C"]
+  expect tab.attribute(css(".thread"), "d") == thread_path(links_of("CD")[0])
+}
+
+test "a thread can be drawn from the keyboard" {
+  tab = open_tab("/")
+  tab.press_in("Thread B", "enter")
+  expect tab.count(css(".picked")) == 1
+  tab.press_in("Thread D", "enter")
+  expect tab.texts(css(".drawn")) == ["D waits for B"] and tab.count(css(".picked")) == 0
+}
+
+test "a drag draws a thread only if it ends on another letter" {
+  tab = open_tab("/")
+  for target in ["Thread C", "Hold D", "Listen"] {
+    tab.point_at("Thread A", 30.0, 30.0)
+    tab.pointer_down()
+    tab.point_at(target, 30.0, 30.0)
+    expect tab.count(css(".loose")) == 1
+    tab.pointer_up()
+    expect tab.texts(css(".drawn")) == ["C waits for A"] and tab.count(css(".loose, .picked")) == 0
+  }
+}
+
+test "a touch that's interrupted draws nothing" {
+  tab = open_tab("/")
+  tab.finger_down("Thread A", 30.0, 30.0)
+  tab.finger_move("Thread C", 30.0, 30.0)
+  expect tab.count(css(".loose")) == 1
+  tab.cancel_touch()
+  expect tab.count(css(".drawn, .loose, .picked")) == 0
+  tab.tap("Thread A")
+  tab.tap("Thread B")
+  expect tab.texts(css(".drawn")) == ["B waits for A"]
+}
+
+test "a wrong drawing is answered with a take, which the notebook marks until it fits" {
+  tab = open_tab("/")
+  expect tab.is_disabled("Check")
+  draw(tab, "AB AC AD")
+  tab.click("Check")
+  expect drum_times() == [220, 440, 1760, 1980]
+  why = "D was 9 late, but by your threads it would be on time."
+  expect caption(tab) == "Not quite, and Pip plays a new take to show why. {why}"
+  tab.click("Check")
+  expect caption(tab) == "Not yet: look at this take again. {why}"
+  wait(3s)
+  expect tab.texts(css(".fit")) == [why, "Fits your threads"]
+  expect tab.is_visible("1 take · par 3")
+  draw(tab, "CD")
+  expect tab.texts(css(".fit")) == ["Fits your threads", "Fits your threads"]
+  expect tab.count(css(".wrong")) == 0
+  expect tab.attribute(css(".thread.idle"), "d") == thread_path(links_of("AD")[0])
+}

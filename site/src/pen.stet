@@ -1,0 +1,37 @@
+// Drawing a thread, either by dragging from one letter to another or by tapping both.
+import ./layout { Point, segment_at }
+import ./session
+import ./timing { Foot, link_between }
+
+// `to` is none until the pointer leaves the letter that it went down on.
+pub data Drag { pointer: Int, from: Foot, to: Point? = none }
+
+pub var picked: Foot? = none
+pub var drag: Drag? = none
+
+pub fn pick(foot: Foot) {
+  if @picked is some(first) { join(first, foot) } else { @picked = foot }
+}
+
+pub fn press(pointer: Int, foot: Foot) { @drag = Drag { pointer, from: foot } }
+
+pub fn move(pointer: Int, point: Point) {
+  if edit @drag is some(drag) and drag.pointer == pointer {
+    if drag.to is not none or segment_at(point, session.feet) != drag.from { drag.to = point }
+  }
+}
+
+pub fn release(pointer: Int) {
+  ended = @drag else return
+  if ended.pointer != pointer { return }
+  @drag = none
+  point = ended.to else return pick(ended.from)
+  if segment_at(point, session.feet) is some(foot) { join(ended.from, foot) } else { cancel() }
+}
+
+pub fn cancel() { (@picked, @drag) = (none, none) }
+
+fn join(one: Foot, other: Foot) {
+  cancel()
+  if link_between(one, other) is some(link) { session.toggle_link(link) }
+}
