@@ -1,11 +1,14 @@
+import ./applause { Applause }
 import ./caption { Caption }
 import ./drawing_panel { DrawingPanel }
 import ./notebook { Notebook }
 import ./score { Score }
+import ./session
 import ./sliders { HoldSliders }
 import ./speaker { Speaker, WebSpeaker }
 import ./stage { Stage }
 import ./transport { Transport }
+import ./tuning_panel { TuningPanel }
 
 with Speaker = WebSpeaker {}
 
@@ -19,12 +22,18 @@ view Page() {
     <div class="desk">
       <section class="panel" aria-label="Score">
         <Transport/>
-        <HoldSliders/>
+        if session.phase is :mapping { <HoldSliders/> }
         <Score/>
       </section>
       <section class="panel" aria-label="Your answer" tabindex="-1">
-        <DrawingPanel/>
-        <Notebook/>
+        match session.phase {
+          :mapping => {
+            <DrawingPanel/>
+            <Notebook/>
+          }
+          :tuning => <TuningPanel/>
+          :rolling => <Applause/>
+        }
       </section>
     </div>
   </main>

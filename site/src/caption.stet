@@ -1,4 +1,5 @@
 // The line under the stage, which says what has just happened or what to try.
+import ./answer { needed_links }
 import ./levels { advice }
 import ./notation { letter }
 import ./pen
@@ -11,7 +12,11 @@ pub view Caption() {
     class="caption"
     class.wrong={session.verdict is some(:refuted(_) | :contradicted(_))}
   >
-    {mapping_caption()}
+    match session.phase {
+      :mapping => "{mapping_caption()}"
+      :tuning => "{tuning_caption()}"
+      :rolling => "{session.level.title()} has never sounded better."
+    }
   </p>
 }
 
@@ -31,4 +36,23 @@ fn mapping_caption() -> Text {
 
 fn first_objection(take_number: Size) -> Text {
   words.objection_sentence(session.game.objections_from(take_number)[0])
+}
+
+fn tuning_caption() -> Text {
+  tuning = session.game.tuning
+  if session.verdict is some(:right) {
+    has_idle = needed_links(session.threads) != session.threads
+    aside = if has_idle { " A dotted thread is real too, but could never be heard." } else { "" }
+    return "That’s how {session.level.title()} does it!{aside} Now cure the stumble."
+  }
+
+  if session.hinted is some(foot) {
+    return "The snails set {letter(foot)}’s pause to {tuning.pauses[foot]}."
+  }
+
+  if tuning.changes() == tuning.allowance() {
+    return "That’s as many pauses as you may change. Put one back to change a different foot."
+  }
+
+  "When a foot moves, the feet that wait for it may move too."
 }

@@ -10,6 +10,7 @@ pub var is_muted = false
 var piece: Piece? = none
 var now = 0.0
 
+live tick_length = if @is_slow { 220 } else { 110 }
 pub live is_playing = @piece is not none
 pub live playhead = @piece?.tick_at(@now)
 
@@ -18,14 +19,18 @@ pub fn is_awaited(foot: Foot) -> Bool { @piece?.is_awaited(foot, @now) else fals
 
 // Plays the changed fill beside the original, or just the one if they're the same.
 pub fn compare(original: [Int], changed: [Int]) {
-  tick_length = if @is_slow { 220 } else { 110 }
   if original == changed {
-    perform(music.alone(original, tick_length))
+    perform(music.alone(original, @tick_length))
   } else if @is_in_turn {
-    perform(music.in_turn(original, changed, tick_length))
+    perform(music.in_turn(original, changed, @tick_length))
   } else {
-    perform(music.together(original, changed, tick_length))
+    perform(music.together(original, changed, @tick_length))
   }
+}
+
+// Plays a tuned fill with nothing over it, since the original would hide how even it is.
+pub fn audition(original: [Int], tuned: [Int]) {
+  if @is_in_turn { compare(original, tuned) } else { perform(music.alone(tuned, @tick_length)) }
 }
 
 pub action perform(next: Piece) {

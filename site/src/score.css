@@ -29,5 +29,25 @@
 .lateness { color: var(--faint); text-align: right; white-space: nowrap; }
 .late { color: var(--late); font-weight: 700; }
 
+.score:has(.stepper) { --margin: 5.4rem; }
+.goal { width: 5px; background: #ffc85738; }
+.ruler .goal { height: calc(var(--row) * (var(--feet) + 1)); }
+.pause { border-radius: 4px; background: var(--foot, var(--cream)); opacity: 0.6; }
+.all-feet { border-top: 1px solid var(--edge); color: var(--faint); }
+
+/* A cue drops from the leader's beat, and runs on for as long as the foot waits for someone slower. */
+.track > .cue {
+  width: calc(100% * (var(--to) - var(--at)) / var(--ticks));
+  height: calc(var(--row) * var(--rows));
+  border-bottom: 2px dotted var(--foot);
+  border-left: 2px dotted var(--foot);
+  translate: -1px calc(1px - 100%);
+}
+
+.stepper { display: flex; align-items: center; justify-content: space-between; }
+.stepper button { width: 32px; height: calc(var(--row) - 2px); min-height: 0; max-height: 32px; padding: 0; border-radius: 7px; }
+.changed b { color: var(--gold); }
+.stepper.changed button { border-color: var(--gold); }
+
 .legend { display: flex; flex-wrap: wrap; gap: 4px 16px; margin: 0; color: var(--faint); font-size: 0.78rem; }
 .legend span { display: flex; align-items: center; gap: 6px; }

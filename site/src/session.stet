@@ -2,6 +2,7 @@
 import ./game { Game, Verdict }
 import ./holds { Holds }
 import ./levels { Level }
+import ./music
 import ./player
 import ./timing { Foot, Link }
 
@@ -9,11 +10,14 @@ pub var level = Level.band(:pip)
 pub var game = Game(@level.puzzle())
 pub var holds = Holds(@game.puzzle.patience)
 
-// The answer to the last check lasts until the player's next move.
+// The answers to the last check and the last hint are shown until the player's next move.
 pub var verdict: Verdict? = none
+pub var hinted: Foot? = none
 
 pub live feet = @game.puzzle.feet()
 pub live phase = @game.phase()
+pub live tuned_times = @game.tuned_times()
+pub live stars = @game.stars(@level.par())
 
 // Once the drawing is right, the centipede's own links take its place, idle ones and all.
 pub live threads = (if @phase is :mapping { @game.drawing } else { @game.puzzle.links }).sorted_by(
@@ -55,9 +59,26 @@ pub fn check() {
   @verdict = answer
 }
 
+pub fn nudge_pause(foot: Foot, ticks: Int) {
+  interrupt()
+  @game.set_pause(foot, @game.tuning.pauses[foot] + ticks)
+  if @phase is :rolling { play() }
+}
+
+pub fn reset_pauses() {
+  interrupt()
+  @game.reset_pauses()
+}
+
+pub fn follow_hint() {
+  interrupt()
+  @hinted = @game.follow_hint()
+  if @phase is :rolling { play() }
+}
+
 fn interrupt() {
   player.stop()
-  @verdict = none
+  (@verdict, @hinted) = (none, none)
 }
 
 pub fn play_or_stop() {
@@ -65,6 +86,12 @@ pub fn play_or_stop() {
 }
 
 fn play() {
-  @game.listen(@holds)
-  player.compare(@game.puzzle.times, @game.puzzle.play(@holds.held))
+  match @phase {
+    :mapping => {
+      @game.listen(@holds)
+      player.compare(@game.puzzle.times, @game.puzzle.play(@holds.held))
+    }
+    :tuning => player.audition(@game.puzzle.times, @tuned_times)
+    :rolling => player.perform(music.finale(@tuned_times))
+  }
 }

@@ -55,6 +55,10 @@ view DrummingFoot(foot: Foot) {
 }
 
 fn drum_label(foot: Foot) -> Text {
+  if session.phase is not :mapping {
+    return session.game.tuning.pauses.get(foot).map(pause => "{pause}") else ""
+  }
+
   if session.holds.has(foot) { "+{ticks_held(session.holds.held, foot)}" } else { "" }
 }
 

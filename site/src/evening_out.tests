@@ -1,0 +1,61 @@
+import test_tabs { BrowserTab, css, open_tab, wait }
+import ./helpers {
+  SilentSpeaker, caption, draw, drum_times, marks, sounding, style_number, woodblock_times,
+}
+import ./speaker { Speaker }
+
+with test_tabs, Speaker = SilentSpeaker {}
+
+fn mapped_pip() -> BrowserTab {
+  tab = open_tab("/")
+  tab.click("Hold A")
+  draw(tab, "AB AC CD AD")
+  tab.click("Check")
+  wait(2s)
+  tab
+}
+
+test "a right drawing sends the snails off and reveals the pauses" {
+  tab = mapped_pip()
+  expect caption(tab).starts_with("That’s how Pip does it!")
+  expect tab.count(css(".snail")) == 0 and tab.count(css(".thread")) == 3
+  expect tab.texts(css(".stepper b")) == ["2", "2", "5", "2"]
+  expect tab.texts(css(".foot-2 .drum-label")) == ["5"]
+  expect marks(tab, ".pause") == [0, 2, 2, 7] and marks(tab, ".pause", "--to") == [2, 4, 7, 9]
+  expect marks(tab, ".cue") == [0, 2, 2, 7] and marks(tab, ".cue", "--rows") == [0, 1, 2, 1]
+  expect List.filled_by(
+    4,
+    index => style_number(tab, ".goal:nth-of-type({index + 1})", "--at") else 0,
+  ) == [2, 4, 6, 8]
+  expect tab.texts(css(".gaps li")) == ["2", "3", "2"]
+}
+
+test "a changed pause moves its followers, and uses up the allowance until it's put back" {
+  tab = mapped_pip()
+  tab.click("Lengthen A")
+  expect marks(tab, ".beat") == [3, 5, 8, 10] and marks(tab, ".ghost-beat") == [2, 4, 7, 9]
+  expect style_number(tab, ".all-feet .foot-3", "--at") == 10
+  expect tab.is_visible("1 of 1 pause changed") and tab.is_disabled("Shorten C")
+  tab.click("Listen")
+  expect drum_times() == [330, 550, 880, 1100] and woodblock_times().is_empty()
+  tab.click(each("Shorten A", "Put pauses back"))
+  expect tab.is_visible("0 of 1 pause changed") and tab.is_enabled("Shorten C")
+}
+
+test "the even roll ends on the cymbal, with three stars" {
+  tab = mapped_pip()
+  tab.click("Shorten C")
+  expect tab.is_visible("An even roll!") and marks(tab, ".beat") == [2, 4, 6, 8]
+  expect sounding().last()?.voice is some(:cymbal)
+  expect tab.count(css(".earned")) == 3
+}
+
+test "a wrong guess and a hint each cost a star" {
+  tab = open_tab("/")
+  draw(tab, "AB AC")
+  tab.click("Check")
+  draw(tab, "CD")
+  tab.click("Check")
+  tab.click("Hint")
+  expect tab.texts(css(".earned")) == ["At most 3 takes (you used 1)"]
+}
