@@ -1,7 +1,13 @@
+import icons { Icon }
+import widgets/dialog
+import widgets/tabs
+import widgets/tooltips
 import ./applause { Applause }
 import ./caption { Caption }
 import ./drawing_panel { DrawingPanel }
+import ./lineup { Lineup, WildPicker }
 import ./notebook { Notebook }
+import ./pen
 import ./score { Score }
 import ./session
 import ./sliders { HoldSliders }
@@ -16,25 +22,58 @@ view Page() {
   <main class="dark">
     <header>
       <h1>"The Centipede’s " <em>"Drum Roll"</em></h1>
+      <Lineup/>
+      <Toolbar/>
     </header>
-    <Stage/>
-    <Caption/>
-    <div class="desk">
-      <section class="panel" aria-label="Score">
-        <Transport/>
-        if session.phase is :mapping { <HoldSliders/> }
-        <Score/>
-      </section>
-      <section class="panel" aria-label="Your answer" tabindex="-1">
-        match session.phase {
-          :mapping => {
-            <DrawingPanel/>
-            <Notebook/>
-          }
-          :tuning => <TuningPanel/>
-          :rolling => <Applause/>
-        }
-      </section>
-    </div>
+    <tabs.Panel id="lineup" class="game">
+      if session.level is :wild(number) { <WildPicker key={number} number={number}/> }
+      <Stage/>
+      <Caption/>
+      <Desk/>
+    </tabs.Panel>
+    <dialog.ConfirmDialog/>
+    <tooltips.Tooltips/>
   </main>
+}
+
+view Toolbar() {
+  <div class="toolbar">
+    <button
+      class="icon"
+      aria-label="Start over"
+      data-tip="Start over"
+      on.click={await ask_to_start_over()}
+    >
+      <Icon name={icons.rotate_ccw}/>
+    </button>
+  </div>
+}
+
+fn ask_to_start_over() {
+  pen.cancel()
+  question = "Start {session.level.title()} over?"
+  detail = "This clears its takes, threads and pauses. You keep your best stars."
+  if await dialog.confirm(question, detail: detail, accept: "Clear and start over") {
+    session.start_over()
+  }
+}
+
+view Desk() {
+  <div class="desk">
+    <section class="panel" aria-label="Score">
+      <Transport/>
+      if session.phase is :mapping { <HoldSliders/> }
+      <Score/>
+    </section>
+    <section class="panel" aria-label="Your answer" tabindex="-1">
+      match session.phase {
+        :mapping => {
+          <DrawingPanel/>
+          <Notebook/>
+        }
+        :tuning => <TuningPanel/>
+        :rolling => <Applause/>
+      }
+    </section>
+  </div>
 }

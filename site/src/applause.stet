@@ -1,6 +1,7 @@
 // What's beside the score once the roll is even.
 import icons { Icon }
 import ./game { Star }
+import ./lineup { NextButton }
 import ./session
 
 pub view Applause() {
@@ -16,6 +17,7 @@ pub view Applause() {
       </li>
     }
   </ul>
+  <NextButton/>
 }
 
 fn requirement(star: Star) -> Text {

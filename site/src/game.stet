@@ -1,4 +1,5 @@
 // One go at one centipede: listen and draw, then tune, then roll.
+import json { Json }
 import ./answer { find_mistake, implies }
 import ./evidence { Objection, Take, objections }
 import ./holds { Hold, Holds }
@@ -109,4 +110,42 @@ pub fn Game.stars(self, par: Int) -> List<Star> {
     :no_guessing => not @was_refuted
     :no_hints => not @was_hinted
   })
+}
+
+pub data SavedGame {
+  takes: List<List<Hold>>,
+  drawing: List<Link>,
+  is_mapped: Bool,
+  pauses: List<Int>,
+  was_refuted: Bool,
+  was_hinted: Bool,
+}
+
+pub SavedGame is Json
+
+pub fn Game.saved(self) -> SavedGame {
+  SavedGame {
+    takes: @takes,
+    drawing: @drawing,
+    is_mapped: @is_mapped,
+    pauses: @tuning.pauses,
+    was_refuted: @was_refuted,
+    was_hinted: @was_hinted,
+  }
+}
+
+// Makes the saved moves again, so that even a damaged save has to keep the rules.
+pub fn Game.restored(puzzle: Puzzle, saved: SavedGame) -> Game {
+  var game = Game { ..Game(puzzle), was_refuted: saved.was_refuted, was_hinted: saved.was_hinted }
+  for holds in saved.takes {
+    game.listen(Holds.repeating(puzzle.patience, holds.filter(hold => hold.foot < puzzle.feet())))
+  }
+
+  for link in saved.drawing { game.toggle_link(link) }
+  if saved.is_mapped and find_mistake(game.puzzle.links, game.drawing) is none {
+    game.is_mapped = true
+    for foot, pause in saved.pauses { game.tuning.set(foot, pause) }
+  }
+
+  game
 }

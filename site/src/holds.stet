@@ -1,7 +1,9 @@
 // The player's experiment: one or two feet that are held back.
+import json { Json }
 import ./timing { Foot, Link, strike_times }
 
 pub data Hold { key foot: Foot, ticks: Int } where ticks >= 1
+pub Hold is Json
 
 // The most ticks that a centipede can be held for in one take. Two holds have to share them.
 pub type Patience = Int where it >= 2

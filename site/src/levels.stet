@@ -1,4 +1,5 @@
 // The band: seven centipedes that teach the game, and any number of wild ones.
+import json { Json }
 import ./notation { links_of }
 import ./puzzle { Puzzle }
 import ./wild { hatch }
@@ -27,6 +28,8 @@ table pauses_of(drummer: Drummer) -> (List<Int>, List<Int>) {
 
 pub type WildNumber = Int where 1 <= it <= 9999
 pub type Level = band(drummer: Drummer) | wild(number: WildNumber)
+pub Drummer is Json
+pub Level is Json
 
 pub fn Level.title(self) -> Text {
   match self {

@@ -1,13 +1,18 @@
 // The game that's being played, and the player's moves in it.
+import storage
 import ./game { Game, Verdict }
 import ./holds { Holds }
 import ./levels { Level }
 import ./music
 import ./player
+import ./progress { Progress }
 import ./timing { Foot, Link }
 
-pub var level = Level.band(:pip)
-pub var game = Game(@level.puzzle())
+live slot = storage.slot("progress", Progress(), on.outside_change: catch_up())
+pub live saved = @slot.value
+
+pub var level = @saved.level
+pub var game = @saved.game_at(@level)
 pub var holds = Holds(@game.puzzle.patience)
 
 // The answers to the last check and the last hint are shown until the player's next move.
@@ -28,6 +33,34 @@ pub live threads = (if @phase is :mapping { @game.drawing } else { @game.puzzle.
 pub live take_number = @game.find_take(@holds.held)
 pub live heard = @take_number.map(number => @game.heard(number))
 
+pub fn open(chosen: Level) {
+  @level = chosen
+  @slot.change(it => it.visit(chosen))
+  begin(@saved.game_at(chosen))
+}
+
+pub fn start_over() {
+  begin(Game(@game.puzzle))
+  save()
+}
+
+// Another tab may have been playing the same centipede.
+fn catch_up() {
+  latest = @saved.game_at(@level)
+  if latest != @game { begin(latest) }
+}
+
+fn begin(next: Game) {
+  interrupt()
+  @game = next
+  @holds = Holds(next.puzzle.patience)
+}
+
+fn save() {
+  (played_level, played_game) = (@level, @game)
+  @slot.change(it => it.record(played_level, played_game))
+}
+
 pub fn toggle_hold(foot: Foot) {
   interrupt()
   @holds.toggle(foot)
@@ -47,10 +80,12 @@ pub fn replay(number: Size) {
 pub fn toggle_link(link: Link) {
   @verdict = none
   @game.toggle_link(link)
+  save()
 }
 
 pub fn check() {
   answer = @game.check()
+  save()
   match answer {
     :right => replay(0)
     :contradicted(number) | :refuted(number) => replay(number)
@@ -62,17 +97,20 @@ pub fn check() {
 pub fn nudge_pause(foot: Foot, ticks: Int) {
   interrupt()
   @game.set_pause(foot, @game.tuning.pauses[foot] + ticks)
+  save()
   if @phase is :rolling { play() }
 }
 
 pub fn reset_pauses() {
   interrupt()
   @game.reset_pauses()
+  save()
 }
 
 pub fn follow_hint() {
   interrupt()
   @hinted = @game.follow_hint()
+  save()
   if @phase is :rolling { play() }
 }
 
@@ -89,6 +127,7 @@ fn play() {
   match @phase {
     :mapping => {
       @game.listen(@holds)
+      save()
       player.compare(@game.puzzle.times, @game.puzzle.play(@holds.held))
     }
     :tuning => player.audition(@game.puzzle.times, @tuned_times)

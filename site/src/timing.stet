@@ -1,4 +1,5 @@
 // When each foot strikes. Everything that the page plays or draws comes from strike_times.
+import json { Json }
 
 // Feet are numbered from the head, starting at 0.
 pub type Foot = Size
@@ -6,6 +7,7 @@ pub type Foot = Size
 // The follower waits for the leader. A leader is always nearer the head, so no list of links can
 // form a loop.
 pub data Link { leader: Foot, follower: Foot } where leader < follower
+pub Link is Json
 
 // The link that joins two feet, whichever of them is named first.
 pub fn link_between(one: Foot, other: Foot) -> Link? {

@@ -1,0 +1,91 @@
+import test_tabs { BrowserTab, css, open_tab, role }
+import ./helpers { SilentSpeaker, caption, draw, sounding }
+import ./levels { Drummer }
+import ./speaker { Speaker }
+
+with test_tabs, Speaker = SilentSpeaker {}
+
+fn click_all(tab: BrowserTab, labels: [Str]) {
+  for label in labels { tab.click(label) }
+}
+
+test "Mabel's small delay vanishes, and one more tick gets through" {
+  tab = open_tab("/")
+  click_all(tab, ["Mabel", "Hold B"])
+  for ticks in ["5", "6"] {
+    tab.type("Ticks to hold B", ticks)
+    click_all(tab, ["Listen", "Stop"])
+  }
+
+  expect tab.texts(css(".outcome"))
+    == ["Late: D +1, E +1", "No other foot was late", "No foot held"]
+}
+
+test "changing centipede drops what was half done, and keeps the work" {
+  tab = open_tab("/")
+  tab.click("Maestro")
+  draw(tab, "HJ")
+  click_all(tab, ["Hold J", "Listen", "Thread I", "Pip"])
+  expect sounding().is_empty() and tab.count(css(".snail, .picked, .drawn")) == 0
+  tab.click("Maestro")
+  tab.reload()
+  expect tab.texts(css(".drawn")) == ["J waits for H"] and tab.is_visible("1 take · par 6")
+}
+
+test "a reload keeps the pauses, and doesn't forgive a guess or a hint" {
+  tab = open_tab("/")
+  tab.click("Mabel")
+  draw(tab, "AB AC CD DE")
+  tab.click("Check")
+  draw(tab, "BD")
+  click_all(tab, ["Check", "Hint"])
+  expect caption(tab) == "The snails set B’s pause to 2."
+  tab.reload()
+  expect tab.texts(css(".stepper b")) == ["2", "2", "6", "2", "2"]
+  click_all(tab, ["Shorten C", "Shorten C"])
+  expect tab.texts(css(".stars")) == ["★"]
+}
+
+test "starting over asks first, and keeps the best stars" {
+  tab = open_tab("/")
+  draw(tab, "AB AC CD")
+  click_all(tab, ["Check", "Shorten C", "Start over", "Cancel"])
+  expect tab.is_visible("An even roll!")
+  click_all(tab, ["Start over", "Clear and start over"])
+  expect tab.is_disabled("Check") and tab.texts(css(".stars")) == ["★★★"]
+}
+
+test "two tabs add to each other's work" {
+  (one, other) = (open_tab("/"), open_tab("/"))
+  draw(one, "AB")
+  draw(other, "CD")
+  other.click("Otto")
+  draw(other, "EF")
+  draw(one, "AC")
+  expect one.texts(css(".drawn")) == ["B waits for A", "C waits for A", "D waits for C"]
+  expect other.texts(css(".drawn")) == ["F waits for E"]
+}
+
+test "a wild centipede is called up by its number" {
+  tab = open_tab("/")
+  tab.click("Wild")
+  tab.type("Wild No.", "0")
+  expect tab.is_disabled("Go") and tab.count(css(".drum")) == 8
+  tab.type("Wild No.", "43")
+  tab.click("Go")
+  click_all(tab, ["Pip", "Wild"])
+  expect tab.value("Wild No.") == "43" and tab.count(css(".drum")) == 10
+}
+
+test "the whole band can be played through, and leads on to the wild" {
+  set_time_limit(120s)
+  tab = open_tab("/")
+  for drummer in Drummer.all {
+    draw(tab, drummer.links)
+    tab.click("Check")
+    while tab.count(role(:button, "Hint")) == 1 { tab.click("Hint") }
+    tab.click("Next centipede")
+  }
+
+  expect tab.texts(css(".stars")) == List.filled(7, "★★") and tab.is_visible("Another")
+}
