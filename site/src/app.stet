@@ -5,9 +5,12 @@ import widgets/tooltips
 import ./applause { Applause }
 import ./caption { Caption }
 import ./drawing_panel { DrawingPanel }
+import ./help { Help }
+import ./keys
 import ./lineup { Lineup, WildPicker }
 import ./notebook { Notebook }
 import ./pen
+import ./player
 import ./score { Score }
 import ./session
 import ./sliders { HoldSliders }
@@ -19,7 +22,7 @@ import ./tuning_panel { TuningPanel }
 with Speaker = WebSpeaker {}
 
 view Page() {
-  <main class="dark">
+  <main class="dark" on.keydown={keys.press(event)}>
     <header>
       <h1>"The Centipede’s " <em>"Drum Roll"</em></h1>
       <Lineup/>
@@ -37,16 +40,22 @@ view Page() {
 }
 
 view Toolbar() {
+  var shows_help = false
+
   <div class="toolbar">
-    <button
-      class="icon"
-      aria-label="Start over"
-      data-tip="Start over"
-      on.click={await ask_to_start_over()}
-    >
+    <ToolButton label="Start over" on.click={await ask_to_start_over()}>
       <Icon name={icons.rotate_ccw}/>
-    </button>
+    </ToolButton>
+    <ToolButton label="Mute" aria-pressed={player.is_muted} on.click={player.toggle_muted()}>
+      <Icon name={if player.is_muted { icons.volume_x } else { icons.volume_2 }}/>
+    </ToolButton>
+    <ToolButton label="How to play" on.click={@shows_help = true}>"?"</ToolButton>
   </div>
+  if @shows_help { <Help on.close={@shows_help = false}/> }
+}
+
+view ToolButton(label: Str, children: view(), ...button) {
+  <button class="icon" aria-label={label} data-tip={label} ...>children()</button>
 }
 
 fn ask_to_start_over() {

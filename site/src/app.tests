@@ -79,3 +79,34 @@ test "the notebook lists each take once, and plays it again for free" {
   expect tab.texts(css(".lateness")) == ["on time", "on time", "3 late", "3 late"]
   expect tab.is_visible("2 takes · par 3")
 }
+
+test "a muted fill still plays out in the score" {
+  tab = open_tab("/")
+  for label in ["Listen", "Mute", "Hold D", "Listen"] { tab.click(label) }
+  wait(2s)
+  expect sounding().is_empty() and marks(tab, ".beat") == [2, 4, 7, 12]
+}
+
+test "the keys do what the help says" {
+  tab = open_tab("/")
+  tab.click("How to play")
+  tab.click("Keys")
+  expect tab.is_visible("Hold foot A")
+  tab.click("Got it")
+  for key in ["shift+b", "escape", "shift+a", "shift+c", "j", "c", "l"] { tab.press(key) }
+  expect tab.texts(css(".drawn")) == ["C waits for A"] and drum_times() == [220, 440, 1100, 1320]
+  tab.press("m")
+  expect sounding().is_empty()
+}
+
+test "the longest centipede fits a phone" {
+  tab = open_tab("/")
+  tab.resize(360, 740)
+  for label in ["Maestro", "Hold A", "Hold J"] { tab.click(label) }
+  expect not tab.overflows_horizontally(css("html"))
+}
+
+test "random play never breaks the page" {
+  set_time_limit(120s)
+  open_tab("/").run_random_steps(150)
+}

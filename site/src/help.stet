@@ -1,0 +1,36 @@
+// The rules, in a dialog.
+import widgets/dialog
+import widgets/shortcuts
+import ./keys
+
+pub view Help(on.close) {
+  <dialog.Dialog aria-label="How to play" on.close={on.close()}>
+    <h2 tabindex="-1" autofocus>"How to play"</h2>
+    <p>
+      "Each foot waits for certain feet nearer the head. When the last of those has struck, it counts its own pause, and strikes. You can’t see who waits for whom, but you can hear it."
+    </p>
+    <ol>
+      <li>
+        <b>"Hold and listen. "</b>
+        "Tap one or two drums to sit a snail on those feet. The original plays on woodblocks to your left, and the changed fill on drums to your right. Each new experiment counts as a take."
+      </li>
+      <li>
+        <b>"Draw. "</b>
+        "Join two letters to say that one waits for the other, then press Check. If C waits for B, and B for A, you don’t need a thread from A to C."
+      </li>
+      <li>
+        <b>"Even it out. "</b>
+        "Change a few pauses until the beats are evenly spaced. It can always be done."
+      </li>
+    </ol>
+    <p>
+      "There’s a star for staying within par, one for taking no hints, and one for no wrong guesses. A check is free if your notebook already shows that it’s wrong."
+    </p>
+    <details>
+      <summary>"Keys"</summary>
+      <shortcuts.Sheet commands={keys.commands(1)}/>
+      <p>"The other feet have their own letters."</p>
+    </details>
+    <button class="primary" on.click={on.close()}>"Got it"</button>
+  </dialog.Dialog>
+}
