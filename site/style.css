@@ -21,11 +21,10 @@ html, body { background: var(--night); color: var(--cream); }
 h1, h2 { font-family: var(--font-heading); }
 
 button:not(.plain, .primary, .danger, [role="tab"]) {
-  background: #ffffff0d;
-  border-color: #4c706c;
+  background: #ffffff17;
   color: var(--cream);
 }
-button:not(.plain, .primary, .danger, [role="tab"]):hover { background: #ffffff1f; }
+button:not(.plain, .primary, .danger, [role="tab"]):enabled:hover { background: #ffffff2b; }
 button.primary { background: var(--gold); color: var(--night); font-weight: 700; }
 dialog { background: var(--panel); color: var(--cream); }
 

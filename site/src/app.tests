@@ -1,5 +1,5 @@
 import test_tabs { css, open_tab, wait }
-import ./helpers { SilentSpeaker, drum_times, marks, sounding, woodblock_times }
+import ./helpers { SilentSpeaker, caption, drum_times, marks, sounding, woodblock_times }
 
 with test_tabs, Speaker = SilentSpeaker {}
 
@@ -109,4 +109,13 @@ test "the longest centipede fits a phone" {
 test "random play never breaks the page" {
   set_time_limit(120s)
   open_tab("/").run_random_steps(150)
+}
+
+test "the caption leads a newcomer through the first take" {
+  tab = open_tab("/")
+  expect caption(tab).starts_with("Pip’s drum roll stumbles")
+  tab.click("Hold C")
+  expect caption(tab).starts_with("Now press Listen")
+  tab.click("Listen")
+  expect caption(tab).ends_with("Join their letters with a thread.")
 }

@@ -30,8 +30,17 @@ fn mapping_caption() -> Text {
     some(:contradicted(number)) => "Not yet: look at this take again. {first_objection(number)}"
     some(:refuted(number)) =>
       "Not quite, and {name} plays a new take to show why. {first_objection(number)}"
+    none if session.level == :band(:pip) and session.game.takes_used() == 0 => welcome()
     else => advice(session.level)
   }
+}
+
+fn welcome() -> Text {
+  if not session.holds.held.is_empty() {
+    return "Now press Listen, and hear which other beats come late."
+  }
+
+  "Pip’s drum roll stumbles, and some feet are secretly waiting for others. Hold one back to find out which."
 }
 
 fn first_objection(take_number: Size) -> Text {

@@ -1,12 +1,12 @@
-.skin { fill: #f58b45; stroke: #5c2214; stroke-width: 3; }
-.skin.darker { fill: #e5703a; }
+.skin { fill: oklch(75% 0.15 var(--skin-hue)); stroke: oklch(32% 0.08 var(--skin-hue)); stroke-width: 3; }
+.skin.darker { fill: oklch(68% 0.15 var(--skin-hue)); }
 .feeler, .line, .leg, .shine, .whorl, .hoop { fill: none; stroke-linecap: round; }
-.feeler { stroke: #f58b45; stroke-width: 5; }
+.feeler { stroke: oklch(75% 0.15 var(--skin-hue)); stroke-width: 5; }
 .line { stroke: #4a1a12; stroke-width: 3.5; }
-.leg { stroke: #f7a765; stroke-width: 8; }
-.shine { stroke: #ffd9a8; stroke-width: 4; opacity: 0.55; }
+.leg { stroke: oklch(80% 0.12 var(--skin-hue)); stroke-width: 8; }
+.shine { stroke: oklch(93% 0.06 var(--skin-hue)); stroke-width: 4; opacity: 0.55; }
 .bobble { fill: var(--gold); }
-.spot { fill: var(--foot); stroke: #5c2214; stroke-width: 3; }
+.spot { fill: var(--foot); stroke: oklch(32% 0.08 var(--skin-hue)); stroke-width: 3; }
 .letter { fill: var(--night); font-size: 22px; font-weight: 800; text-anchor: middle; }
 .boot, .barrel { fill: var(--foot); }
 .hoop { stroke: #0c1c1f55; stroke-width: 3; }

@@ -54,7 +54,7 @@ test "a wrong drawing is answered with a take, which the notebook marks until it
   draw(tab, "AB AC AD")
   tab.click("Check")
   expect drum_times() == [220, 440, 1760, 1980]
-  why = "D was 9 late, but by your threads it would be on time."
+  why = "Foot D was 9 late, but by your threads it would be on time."
   expect caption(tab) == "Not quite, and Pip plays a new take to show why. {why}"
   tab.click("Check")
   expect caption(tab) == "Not yet: look at this take again. {why}"

@@ -58,7 +58,7 @@ pub fn Level.puzzle(self) -> Puzzle {
 fn wild_feet(number: WildNumber) -> Size { 7 + number % 4 }
 
 pub table advice(level: Level) -> Str {
-  :band(:pip)     => "Hold one foot back and listen. Any other foot that comes late must be waiting for it, or for a foot that is."
+  :band(:pip)     => "A foot that comes late without a snail is waiting for another late foot. Join their letters with a thread."
   :band(:mabel)   => "One of Mabel’s feet waits for two others. A small delay vanishes if that foot was already waiting for something slower."
   :band(:otto)    => "If C waits for B, and B waits for A, a thread from A to C could never be heard. You needn’t draw threads like that."
   :band(:juno)    => "You have two snails. Give them different delays, and one take can answer two questions."

@@ -47,7 +47,7 @@
 .stepper { display: flex; align-items: center; justify-content: space-between; }
 .stepper button { width: 32px; height: calc(var(--row) - 2px); min-height: 0; max-height: 32px; padding: 0; border-radius: 7px; }
 .changed b { color: var(--gold); }
-.stepper.changed button { border-color: var(--gold); }
+.stepper.changed button { border: 1px solid var(--gold); }
 
 .legend { display: flex; flex-wrap: wrap; gap: 4px 16px; margin: 0; color: var(--faint); font-size: 0.78rem; }
 .legend span { display: flex; align-items: center; gap: 6px; }

@@ -36,3 +36,7 @@ svg { display: block; width: 100%; }
 }
 @media (prefers-reduced-motion: no-preference) { .firefly { animation: drift 6s ease-in-out infinite alternate; } }
 @keyframes drift { from { opacity: 0.05; } to { opacity: 0.7; translate: 18px -14px; } }
+
+.confetti { position: absolute; top: -16px; width: 7px; height: 12px; border-radius: 2px; background: var(--foot); }
+@media (prefers-reduced-motion: no-preference) { .confetti { animation: flutter 2.6s linear infinite; } }
+@keyframes flutter { to { transform: translate(30px, 420px) rotate3d(1, 1, 1, 900deg); } }

@@ -3,6 +3,7 @@
 import ./centipede { Drum, Head, Leg, Segment, Tail }
 import ./holds { ticks_held }
 import ./layout { Point, boot_lift, drum_ring, foot_spacing, foot_x, stage_height, stage_width }
+import ./levels { Level }
 import ./notation { letter }
 import ./pen
 import ./player
@@ -13,7 +14,7 @@ import ./timing { Foot }
 live width = stage_width(session.feet)
 
 pub view Stage() {
-  <section class="stage" aria-label="Stage">
+  <section class="stage" id="stage" aria-label="Stage" style.--skin-hue={skin_hue(session.level)}>
     <Fireflies/>
     <div
       class="picture"
@@ -38,7 +39,16 @@ pub view Stage() {
         for foot in 0..session.feet { <FootButtons foot={foot}/> }
       }
     </div>
+    if session.phase is :rolling and player.is_playing { <Confetti/> }
   </section>
+}
+
+// Steps of the golden angle keep neighbors' colors far apart.
+fn skin_hue(level: Level) -> Int {
+  match level {
+    :band(drummer) => 55 + Int(drummer) * 137
+    :wild(number) => number * 137 % 360
+  }
 }
 
 fn point_of(event: PointerEvent) -> Point {
@@ -93,6 +103,16 @@ view Fireflies() {
       style.left="{(index * 37 + 3) % 98}%"
       style.top="{(index * index * 13 + 9) % 70}%"
       style.animation-delay="{index * -700}ms"
+    ></span>
+  }
+}
+
+view Confetti() {
+  for index in 0..50 {
+    <span
+      class="confetti foot-{index % 10}"
+      style.left="{index * 2}%"
+      style.animation-delay="{index * index * 373 % 2600}ms"
     ></span>
   }
 }

@@ -37,9 +37,8 @@ pub fn lateness(ticks: Int) -> Text {
 pub fn objection_sentence(objection: Objection) -> Text {
   match objection {
     :out_of_turn(link) =>
-      "{letter(link.follower)} struck without waiting for {letter(link.leader)}."
-    :misjudged(foot, heard, expected) =>
-      "{letter(foot)} was {lateness(heard)}, but by your threads it would be {lateness(expected)}."
+      "Foot {letter(link.follower)} struck without waiting for {letter(link.leader)}."
+    :misjudged(foot, heard, expected) => "Foot {letter(foot)} was {lateness(heard)}, but by your threads it would be {lateness(expected)}."
   }
 }
 
