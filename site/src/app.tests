@@ -119,3 +119,11 @@ test "the caption leads a newcomer through the first take" {
   tab.click("Listen")
   expect caption(tab).ends_with("Join their letters with a thread.")
 }
+
+test "unmuting brings back the rest of the fill" {
+  tab = open_tab("/")
+  for label in ["Mute", "Listen"] { tab.click(label) }
+  wait(600ms)
+  tab.click("Mute")
+  expect sounding().map(note => note.voice) == [:drum(2), :drum(3)]
+}

@@ -66,3 +66,13 @@ test "a wrong drawing is answered with a take, which the notebook marks until it
   expect tab.count(css(".wrong")) == 0
   expect tab.attribute(css(".thread.idle"), "d") == thread_path(links_of("AD")[0])
 }
+
+test "on a phone, checking brings the verdict into view" {
+  tab = open_tab("/")
+  tab.resize(360, 500)
+  tab.click("Maestro")
+  draw(tab, "BC")
+  tab.click("Check")
+  wait(1s)
+  expect 0.0 <= tab.bounding_box(css(".caption")).y < 440.0
+}

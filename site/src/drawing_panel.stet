@@ -7,13 +7,7 @@ import ./words
 pub view DrawingPanel() {
   <header class="panel-title">
     <h2>"Who waits for whom?"</h2>
-    <button
-      disabled={session.threads.is_empty()}
-      on.click={
-        pen.cancel()
-        session.check()
-      }
-    >
+    <button disabled={session.threads.is_empty()} on.click={check()}>
       <Icon name={icons.check}/>"Check"
     </button>
   </header>
@@ -33,4 +27,11 @@ pub view DrawingPanel() {
       </button>
     }
   </div>
+}
+
+// On a phone the button is far below the stage, where the verdict is shown.
+fn check() {
+  pen.cancel()
+  session.check()
+  Window.scroll_into_view("stage")
 }

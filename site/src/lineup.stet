@@ -48,8 +48,9 @@ pub view WildPicker(number: WildNumber) {
   </form>
 }
 
+// This appears where Hint was, so it ignores the tail of a double click.
 pub view NextButton() {
-  <button class="primary" on.click={choose(next_level())}>
+  <button class="primary" on.click={if event.click_count < 2 { choose(next_level()) }}>
     "Next centipede"<Icon name={icons.arrow_right}/>
   </button>
 }
@@ -67,4 +68,5 @@ fn random_wild() -> Level { :wild(1 + Random.below(9999)) }
 fn choose(level: Level) {
   pen.cancel()
   session.open(level)
+  Window.scroll_into_view("stage")
 }

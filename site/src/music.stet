@@ -70,6 +70,12 @@ fn Piece.last_beat(self) -> Int { @notes.map(note => note.at).max() else 0 }
 
 pub fn Piece.length(self) -> Int { @last_beat() + ring_time }
 
+// The notes that are still to come, timed from `start`.
+pub fn Piece.notes_from(self, start: F64) -> List<Note> {
+  skipped = start.to_int_clamped(0, @length())
+  @notes.filter(note => note.at >= skipped).map(note => Note { ..note, at: note.at - skipped })
+}
+
 // Where the playhead is, in ticks.
 pub fn Piece.tick_at(self, now: F64) -> F64 {
   pass = (@passes.first_where(pass => now <= F64(pass.end)) else @passes.last()) else return 0.0

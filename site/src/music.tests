@@ -14,3 +14,5 @@ test "the finale has no hole between its rounds, wherever the roll starts" {
   expect gaps(piece.notes.map(note => note.at))
     == [192, 144, 144, 108, 108, 84, 84, 60, 60, 60, 60, 120]
 }
+
+expect alone([2, 5, 3], 100).notes_from(250.0).map(note => note.at) == [250, 50]

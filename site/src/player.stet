@@ -54,5 +54,7 @@ pub fn toggle_slow() { @is_slow = not @is_slow }
 
 pub fn toggle_muted() {
   @is_muted = not @is_muted
-  Speaker.play([])
+  Speaker.play(
+    if not @is_muted and @piece is some(piece) { piece.notes_from(@now + lead_in) } else { [] }
+  )
 }
