@@ -1,5 +1,6 @@
 // Proofs that find_mistake is fair. None of this is built into the page.
-import ./answer { has_chain, implies }
+import ./answer { find_mistake, has_chain, implies }
+import ./puzzle { Puzzle }
 import ./timing { Foot, Link, keeps_time, strikes_on_cue }
 
 spec fn are_positive(pauses: [Int]) -> Bool {
@@ -24,10 +25,36 @@ pub proof fn accepted_sounds_the_same(
   }
 }
 
-// A refused drawing can be heard to be wrong. Say that one side has a link that the other doesn't
-// imply. If its leader is held for as long as the fill lasts, its follower is late on the first
-// side and on time on the second.
-pub proof fn mistake_can_be_heard(
+// A refused drawing can be heard to be wrong. It differs from the centipede either with no foot
+// held, or when one foot is held for as long as the centipede allows.
+pub proof fn refused_sounds_different(
+  puzzle: Puzzle,
+  drawing: [Link],
+  link: Link,
+  held: [Int],
+  drawn: [Int],
+  real_held: [Int],
+  drawn_held: [Int],
+) {
+  require find_mistake(puzzle.links, drawing) == link and link.follower < puzzle.feet()
+  require differ_only_at(puzzle.pauses, held, link.leader)
+  require held[link.leader] == puzzle.pauses[link.leader] + puzzle.patience
+  require keeps_time(drawing, puzzle.pauses, drawn)
+  require keeps_time(puzzle.links, held, real_held) and keeps_time(drawing, held, drawn_held)
+  claim drawn != puzzle.times or drawn_held != real_held
+
+  if has_chain(puzzle.links, link.follower, link.leader) {
+    long_hold_tells(puzzle.links, drawing, link, puzzle.pauses, held, drawn, real_held, drawn_held)
+  } else {
+    long_hold_tells(
+      drawing, puzzle.links, link, puzzle.pauses, held, puzzle.times, drawn_held, real_held,
+    )
+  }
+}
+
+// Say that one side has a link that the other doesn't imply. If its leader is held for long enough,
+// its follower is late on the first side and on time on the second.
+proof fn long_hold_tells(
   having: [Link],
   lacking: [Link],
   link: Link,
@@ -40,9 +67,9 @@ pub proof fn mistake_can_be_heard(
   require having.has(link) and not has_chain(lacking, link.follower, link.leader)
   require link.follower < pauses.size and are_positive(held)
   require differ_only_at(pauses, held, link.leader)
-  require keeps_time(lacking, pauses, original) and held[link.leader] >= original[link.follower]
+  require keeps_time(lacking, pauses, original)
   require keeps_time(having, held, having_held) and keeps_time(lacking, held, lacking_held)
-  claim having_held[link.follower] > original[link.follower]
+  claim having_held[link.follower] > held[link.leader]
   claim lacking_held[link.follower] == original[link.follower]
 
   only_followers_move(lacking, pauses, held, original, lacking_held, link.leader, link.follower)
