@@ -28,7 +28,16 @@ button:not(.plain, .primary, .danger, [role="tab"]):enabled:hover { background: 
 button.primary { background: var(--gold); color: var(--night); font-weight: 700; }
 dialog { background: var(--panel); color: var(--cream); }
 
-.panel { display: flex; flex-direction: column; gap: 10px; padding: 12px 14px; border: 1px solid var(--edge); border-radius: 16px; background: var(--panel); outline: none; }
+.panel {
+  display: flex;
+  flex-direction: column;
+  gap: 10px;
+  padding: 12px 14px;
+  border: 1px solid var(--edge);
+  border-radius: 16px;
+  background: var(--panel);
+  outline: none;
+}
 .panel-title { display: flex; align-items: center; justify-content: space-between; gap: 12px; }
 .panel-title h2 { margin: 0; font-size: 1.25rem; }
 .tally { color: var(--faint); font-size: 0.85rem; }

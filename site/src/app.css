@@ -1,4 +1,10 @@
-main, .game { display: grid; grid-template-columns: minmax(0, 1fr); gap: 8px; margin: 0; padding: 0; }
+main, .game {
+  display: grid;
+  grid-template-columns: minmax(0, 1fr);
+  gap: 8px;
+  margin: 0;
+  padding: 0;
+}
 main { max-width: 1320px; margin-inline: auto; padding: 12px 20px 32px; }
 header { display: flex; flex-wrap: wrap; align-items: center; gap: 4px 16px; }
 h1 { margin: 0 auto 0 0; font-size: clamp(1.15rem, 4.6vw, 1.7rem); }

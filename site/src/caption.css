@@ -1,4 +1,12 @@
-.caption { display: grid; place-items: center; min-height: 1.9em; max-width: none; margin: 0; font: italic 1.1rem / 1.25 var(--font-heading); text-align: center; }
+.caption {
+  display: grid;
+  place-items: center;
+  min-height: 1.9em;
+  max-width: none;
+  margin: 0;
+  font: italic 1.1rem / 1.25 var(--font-heading);
+  text-align: center;
+}
 .wrong { color: var(--late); }
 
 /* There's room for the longest line, so the controls below don't jump when it changes. */

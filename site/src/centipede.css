@@ -1,4 +1,8 @@
-.skin { fill: oklch(75% 0.15 var(--skin-hue)); stroke: oklch(32% 0.08 var(--skin-hue)); stroke-width: 3; }
+.skin {
+  fill: oklch(75% 0.15 var(--skin-hue));
+  stroke: oklch(32% 0.08 var(--skin-hue));
+  stroke-width: 3;
+}
 .skin.darker { fill: oklch(68% 0.15 var(--skin-hue)); }
 .feeler, .line, .leg, .shine, .whorl, .hoop { fill: none; stroke-linecap: round; }
 .feeler { stroke: oklch(75% 0.15 var(--skin-hue)); stroke-width: 5; }

@@ -76,3 +76,12 @@ test "on a phone, checking brings the verdict into view" {
   wait(1s)
   expect 0.0 <= tab.bounding_box(css(".caption")).y < 440.0
 }
+
+test "a refuting take moves the slider all the way, even after two feet were held" {
+  tab = open_tab("/")
+  tab.tap("Hold A")
+  tab.tap("Hold C")
+  draw(tab, "AB AC")
+  tab.click("Check")
+  expect tab.value("Ticks to hold C") == "9" and tab.count(css(".snail")) == 1
+}

@@ -45,6 +45,7 @@ pub view WildPicker(number: WildNumber) {
     <button type="button" on.click={choose(random_wild())}>
       <Icon name={icons.dices}/>"Another"
     </button>
+    if @wanted is none { <small>"From 1 to 9999"</small> }
   </form>
 }
 

@@ -1,6 +1,26 @@
-ol { display: grid; gap: 6px; max-height: 300px; margin: -3px; padding: 3px; overflow-y: auto; list-style: none; }
+ol {
+  display: grid;
+  gap: 6px;
+  max-height: 300px;
+  margin: -3px;
+  padding: 3px;
+  overflow-y: auto;
+  list-style: none;
+}
 li { margin: 0; }
-.take { display: flex; flex-wrap: wrap; justify-content: space-between; gap: 1px 12px; width: 100%; padding: 7px 10px; border: 1px solid transparent; border-radius: 10px; background: #ffffff0a; font-size: 0.82rem; text-align: left; }
+.take {
+  display: flex;
+  flex-wrap: wrap;
+  justify-content: space-between;
+  gap: 1px 12px;
+  width: 100%;
+  padding: 7px 10px;
+  border: 1px solid transparent;
+  border-radius: 10px;
+  background: #ffffff0a;
+  font-size: 0.82rem;
+  text-align: left;
+}
 .take:hover { background: #ffffff17; }
 .take[aria-current="true"] { border-color: var(--snail); }
 .outcome { color: var(--faint); }

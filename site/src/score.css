@@ -1,6 +1,18 @@
 .score { --row: clamp(25px, 170px / var(--feet), 40px); --margin: 3.6rem; font-size: 0.8rem; }
-.staff { display: grid; grid-template-columns: 22px 1fr var(--margin); align-items: center; gap: 8px; height: var(--row); }
-.name { border-radius: 50%; background: var(--foot); color: var(--night); line-height: 22px; text-align: center; }
+.staff {
+  display: grid;
+  grid-template-columns: 22px 1fr var(--margin);
+  align-items: center;
+  gap: 8px;
+  height: var(--row);
+}
+.name {
+  border-radius: 50%;
+  background: var(--foot);
+  color: var(--night);
+  line-height: 22px;
+  text-align: center;
+}
 
 /* Each thing on a track is placed by its tick, --at. A span runs on to the tick --to. */
 .track {
@@ -10,13 +22,23 @@
     linear-gradient(#ffffff1c, #ffffff1c) center / 100% 1px no-repeat,
     linear-gradient(90deg, #ffffff12 1px, transparent 1px) 0 0 / calc(100% / var(--ticks)) 100%;
 }
-.track > * { position: absolute; top: 50%; left: calc(100% * var(--at) / var(--ticks)); translate: -50% -50%; }
+.track > * {
+  position: absolute;
+  top: 50%;
+  left: calc(100% * var(--at) / var(--ticks));
+  translate: -50% -50%;
+}
 .track > .span { width: calc(100% * (var(--to) - var(--at)) / var(--ticks)); translate: 0 -50%; }
 
 .ruler { height: 20px; color: var(--faint); font-size: 0.72rem; }
 .ruler .track { background: none; }
 .ruler span { white-space: nowrap; }
-.ruler i { top: 100%; height: calc(var(--row) * var(--feet)); translate: -50% 0; pointer-events: none; }
+.ruler i {
+  top: 100%;
+  height: calc(var(--row) * var(--feet));
+  translate: -50% 0;
+  pointer-events: none;
+}
 .playhead { z-index: 1; width: 2px; background: var(--gold); box-shadow: 0 0 10px var(--gold); }
 
 .beat { width: 13px; height: 13px; border-radius: 50%; background: var(--foot, var(--cream)); }
@@ -45,9 +67,23 @@
 }
 
 .stepper { display: flex; align-items: center; justify-content: space-between; }
-.stepper button { width: 32px; height: calc(var(--row) - 2px); min-height: 0; max-height: 32px; padding: 0; border-radius: 7px; }
+.stepper button {
+  width: 32px;
+  height: calc(var(--row) - 2px);
+  min-height: 0;
+  max-height: 32px;
+  padding: 0;
+  border-radius: 7px;
+}
 .changed b { color: var(--gold); }
 .stepper.changed button { border: 1px solid var(--gold); }
 
-.legend { display: flex; flex-wrap: wrap; gap: 4px 16px; margin: 0; color: var(--faint); font-size: 0.78rem; }
+.legend {
+  display: flex;
+  flex-wrap: wrap;
+  gap: 4px 16px;
+  margin: 0;
+  color: var(--faint);
+  font-size: 0.78rem;
+}
 .legend span { display: flex; align-items: center; gap: 6px; }

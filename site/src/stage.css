@@ -20,7 +20,15 @@
 svg { display: block; width: 100%; }
 
 .buttons { position: absolute; top: 37%; bottom: 2%; translate: -50%; }
-.buttons button { position: absolute; left: 0; width: 100%; min-height: 0; padding: 0; border-radius: 14px; background: none; }
+.buttons button {
+  position: absolute;
+  left: 0;
+  width: 100%;
+  min-height: 0;
+  padding: 0;
+  border-radius: 14px;
+  background: none;
+}
 .on-letter { top: 0; height: 36%; cursor: crosshair; touch-action: none; }
 .on-drum { top: 36%; height: 64%; cursor: pointer; }
 @media (hover: hover) { .buttons button:hover { background: #ffffff1a; } }
@@ -34,9 +42,20 @@ svg { display: block; width: 100%; }
   box-shadow: 0 0 10px 3px #d9f56b88;
   opacity: 0.4;
 }
-@media (prefers-reduced-motion: no-preference) { .firefly { animation: drift 6s ease-in-out infinite alternate; } }
+@media (prefers-reduced-motion: no-preference) {
+  .firefly { animation: drift 6s ease-in-out infinite alternate; }
+}
 @keyframes drift { from { opacity: 0.05; } to { opacity: 0.7; translate: 18px -14px; } }
 
-.confetti { position: absolute; top: -16px; width: 7px; height: 12px; border-radius: 2px; background: var(--foot); }
-@media (prefers-reduced-motion: no-preference) { .confetti { animation: flutter 2.6s linear infinite; } }
+.confetti {
+  position: absolute;
+  top: -16px;
+  width: 7px;
+  height: 12px;
+  border-radius: 2px;
+  background: var(--foot);
+}
+@media (prefers-reduced-motion: no-preference) {
+  .confetti { animation: flutter 2.6s linear infinite; }
+}
 @keyframes flutter { to { transform: translate(30px, 420px) rotate3d(1, 1, 1, 900deg); } }

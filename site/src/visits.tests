@@ -71,6 +71,7 @@ test "a wild centipede is called up by its number" {
   tab.click("Wild")
   tab.type("Wild No.", "0")
   expect tab.is_disabled("Go") and tab.count(css(".drum")) == 8
+  expect tab.is_visible("From 1 to 9999")
   tab.type("Wild No.", "43")
   tab.click("Go")
   click_all(tab, ["Pip", "Wild"])
@@ -88,4 +89,15 @@ test "the whole band can be played through, and leads on to the wild" {
   }
 
   expect tab.texts(css(".stars")) == List.filled(7, "★★") and tab.is_visible("Another")
+}
+
+test "going from a long centipede's tuning to a short one's shows the short one" {
+  tab = open_tab("/")
+  draw(tab, "AB AC CD")
+  click_all(tab, ["Check", "Otto"])
+  draw(tab, "AB AC BD CD CE BF EF")
+  tab.click("Check")
+  expect tab.count(css(".thread.idle")) == 1 and caption(tab).contains("A dotted thread")
+  tab.click("Pip")
+  expect tab.texts(css(".stepper b")) == ["2", "2", "5", "2"]
 }
