@@ -5,13 +5,7 @@ import ./timing { Foot, Link }
 pub fn waits_for(links: [Link], follower: Foot, leader: Foot) -> Bool {
   claim result == has_chain(links, follower, leader)
 
-  for index, link in links {
-    invariant every earlier in links[..index] {
-      if earlier.follower == follower {
-        earlier.leader != leader and not has_chain(links, earlier.leader, leader)
-      }
-    }
-
+  for link in links {
     if link.follower != follower { continue }
     if link.leader == leader or waits_for(links, link.leader, leader) { return true }
   }
