@@ -37,6 +37,8 @@ pub fn Tuning.reset(edit self) { @pauses = @original }
 // even roll can be reached from wherever the player has got to.
 pub fn Tuning.follow_hint(edit self) -> Foot? {
   claim (result is none) == (old @pauses == @cure)
+  claim @cure == old @cure and @original == old @original
+  claim every foot in 0..@pauses.size { result == foot or @pauses[foot] == (old @pauses)[foot] }
   claim if result is some(foot) {
     (old self).can_set(foot, @pauses[foot])
       and distance(@cure, @pauses) == distance(@cure, old @pauses) - 1
