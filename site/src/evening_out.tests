@@ -22,6 +22,7 @@ test "a right drawing sends the snails off and reveals the pauses" {
   expect tab.texts(css(".stepper b")) == ["2", "2", "5", "2"]
   expect tab.texts(css(".foot-2 .drum-label")) == ["5"]
   expect marks(tab, ".pause") == [0, 2, 2, 7] and marks(tab, ".pause", "--to") == [2, 4, 7, 9]
+  expect marks(tab, ".cue", "--to") == [0, 2, 2, 7]
   expect marks(tab, ".cue") == [0, 2, 2, 7] and marks(tab, ".cue", "--rows") == [0, 1, 2, 1]
   expect List.filled_by(
     4,
@@ -33,6 +34,7 @@ test "a right drawing sends the snails off and reveals the pauses" {
 test "a changed pause moves its followers, and uses up the allowance until it's put back" {
   tab = mapped_pip()
   tab.click("Lengthen A")
+  expect tab.texts(css(".foot-0 .drum-label")) == ["3"]
   expect marks(tab, ".beat") == [3, 5, 8, 10] and marks(tab, ".ghost-beat") == [2, 4, 7, 9]
   expect style_number(tab, ".all-feet .foot-3", "--at") == 10
   expect tab.is_visible("1 of 1 pause changed") and tab.is_disabled("Shorten C")
@@ -40,12 +42,15 @@ test "a changed pause moves its followers, and uses up the allowance until it's 
   expect drum_times() == [330, 550, 880, 1100] and woodblock_times().is_empty()
   tab.click(each("Shorten A", "Put pauses back"))
   expect tab.is_visible("0 of 1 pause changed") and tab.is_enabled("Shorten C")
+  tab.reload()
+  expect tab.is_visible("0 of 1 pause changed")
 }
 
 test "the even roll ends on the cymbal, with three stars" {
   tab = mapped_pip()
   tab.click("Shorten C")
   expect tab.is_visible("An even roll!") and marks(tab, ".beat") == [2, 4, 6, 8]
+  expect drum_times()[..4] == [192, 384, 576, 768]
   expect sounding().last()?.voice is some(:cymbal)
   expect tab.count(css(".earned")) == 3
 }
