@@ -78,6 +78,15 @@ test "a wild centipede is called up by its number" {
   expect tab.value("Wild No.") == "43" and tab.count(css(".drum")) == 10
 }
 
+test "the page hatches the same Wild No. 1 as ever, and shows its par" {
+  tab = open_tab("/")
+  tab.click("Wild")
+  expect tab.is_visible("0 takes · par 7")
+  draw(tab, "AC AF AG BD BE BF CD CE CG FH GH")
+  tab.click("Check")
+  expect tab.texts(css(".stepper b")) == ["1", "1", "5", "2", "6", "6", "8", "2"]
+}
+
 test "the whole band can be played through, and leads on to the wild" {
   set_time_limit(120s)
   tab = open_tab("/")
