@@ -1,5 +1,5 @@
 import test_tabs { css, open_tab, wait }
-import ./helpers { SilentSpeaker, caption, drum_times, marks, sounding, woodblock_times }
+import ./helpers { SilentSpeaker, caption, drum_times, marks, sounding, times_in, woodblock_times }
 
 with test_tabs, Speaker = SilentSpeaker {}
 
@@ -18,6 +18,7 @@ test "a held fill is played beside the original, and each drum rings on its beat
   tab.click("Hold C")
   tab.click("Listen")
   expect woodblock_times() == [220, 440, 770, 990] and drum_times() == [220, 440, 1100, 1320]
+  expect times_in(:left) == woodblock_times() and times_in(:right) == drum_times()
   wait(1s)
   expect tab.count(css(".ripple")) == 0
   wait(250ms)
@@ -30,6 +31,14 @@ test "the original can come first, and slowly" {
   tab = open_tab("/")
   for label in ["Hold D", "Original first", "Slow", "Listen"] { tab.click(label) }
   expect drum_times() == [440, 880, 1540, 1980, 3740, 4180, 4840, 5940]
+  expect times_in(:left) == [440, 880, 1540, 1980] and times_in(:right).size == 4
+}
+
+test "with no snail, the original is played just once, in both ears" {
+  tab = open_tab("/")
+  if each(false, true) { tab.click("Original first") }
+  tab.click("Listen")
+  expect times_in(:both) == [220, 440, 770, 990] and sounding().size == 4
 }
 
 test "stopping, or moving a snail, cuts the sound off" {
@@ -126,4 +135,7 @@ test "unmuting brings back the rest of the fill" {
   wait(600ms)
   tab.click("Mute")
   expect sounding().map(note => note.voice) == [:drum(2), :drum(3)]
+
+  // The last frame was at most 17 ms ago, and the first came at most 17 ms after the click.
+  expect 770 - 600 <= drum_times()[0] <= 770 - 600 + 34 and drum_times()[1] == drum_times()[0] + 220
 }

@@ -1,6 +1,7 @@
 import test_tabs { BrowserTab, css, open_tab, wait }
 import ./helpers {
-  SilentSpeaker, caption, draw, drum_times, marks, sounding, style_number, woodblock_times,
+  SilentSpeaker, caption, draw, drum_times, marks, sounding, style_number, times_in,
+  woodblock_times,
 }
 import ./speaker { Speaker }
 
@@ -44,6 +45,12 @@ test "a changed pause moves its followers, and uses up the allowance until it's 
   expect tab.is_visible("0 of 1 pause changed") and tab.is_enabled("Shorten C")
   tab.reload()
   expect tab.is_visible("0 of 1 pause changed")
+}
+
+test "with Original first, the stumble comes before the tuned fill" {
+  tab = mapped_pip()
+  for label in ["Lengthen C", "Original first", "Listen"] { tab.click(label) }
+  expect times_in(:left) == [220, 440, 770, 990] and times_in(:right) == [1870, 2090, 2530, 2750]
 }
 
 test "the even roll ends on the cymbal, with three stars" {

@@ -1,5 +1,5 @@
 import test_tabs { BrowserTab, css }
-import ./music { Note }
+import ./music { Ear, Note }
 import ./speaker { Speaker }
 
 pub data SilentSpeaker {}
@@ -16,6 +16,10 @@ pub fn drum_times() -> List<Int> {
 
 pub fn woodblock_times() -> List<Int> {
   sounding().filter(note => note.voice is :woodblock(_)).map(note => note.at)
+}
+
+pub fn times_in(ear: Ear) -> List<Int> {
+  sounding().filter(note => note.ear == ear).map(note => note.at)
 }
 
 // Reads a number such as --at from the style of one element.

@@ -14,7 +14,16 @@ pub type Piece { pub readonly notes: List<Note> = [], passes: List<Pass> = [] }
 const rest_ticks = 6
 const ring_time = 400
 
+// Each foot's drum sounds once, on its own tick.
+spec fn drums(notes: [Note], times: [Int], start: Int, tick_length: Int, ear: Ear) -> Bool {
+  notes.size == times.size and every foot, note in notes {
+    note.at == start + times[foot] * tick_length and note.voice == :drum(foot) and note.ear == ear
+  }
+}
+
 pub fn alone(times: [Int], tick_length: Int) -> Piece {
+  claim drums(result.notes, times, 0, tick_length, :both)
+
   var piece = Piece {}
   piece.add_pass(times, 0, tick_length, :both)
   piece
@@ -22,6 +31,12 @@ pub fn alone(times: [Int], tick_length: Int) -> Piece {
 
 // The original is on woodblocks, so a late beat is heard as a tap and then a drum.
 pub fn together(original: [Int], changed: [Int], tick_length: Int) -> Piece {
+  claim drums(result.notes[original.size..], changed, 0, tick_length, :right)
+  claim every foot, time in original {
+    note = result.notes[foot]
+    note.at == time * tick_length and note.voice == :woodblock(foot) and note.ear == :left
+  }
+
   var piece = Piece {}
   for foot, time in original {
     piece.notes.push(Note { at: time * tick_length, voice: :woodblock(foot), ear: :left })
@@ -32,6 +47,12 @@ pub fn together(original: [Int], changed: [Int], tick_length: Int) -> Piece {
 }
 
 pub fn in_turn(original: [Int], changed: [Int], tick_length: Int) -> Piece {
+  spec first = result.notes[..original.size]
+  spec start = result.passes[1].start
+  claim drums(first, original, 0, tick_length, :left)
+  claim drums(result.notes[original.size..], changed, start, tick_length, :right)
+  claim every note in first { note.at + rest_ticks * tick_length <= start }
+
   var piece = Piece {}
   piece.add_pass(original, 0, tick_length, :left)
   piece.add_pass(changed, piece.last_beat() + rest_ticks * tick_length, tick_length, :right)

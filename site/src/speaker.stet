@@ -28,6 +28,9 @@ table pan_of(ear: Ear) -> F64 {
   :right => 0.5
 }
 
+// How many seconds after a piece is asked for this note sounds.
+fn seconds_until(note: Note) -> F64 { (lead_in + F64(note.at)) / 1000.0 }
+
 fn schedule(notes: [Note]) {
   if @output is some(playing) { playing.disconnect() }
   @output = none
@@ -47,7 +50,7 @@ fn schedule(notes: [Note]) {
     panner = StereoPannerNode(context, pan: pan_of(note.ear))
     source.connect(panner)
     panner.connect(limiter)
-    source.start(start + (lead_in + F64(note.at)) / 1000.0)
+    source.start(start + seconds_until(note))
   }
 }
 
