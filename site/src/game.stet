@@ -27,6 +27,11 @@ pub type Game {
   pub readonly was_refuted: Bool = false,
   pub readonly was_hinted: Bool = false,
 }
+  // Every take keeps to this centipede's feet and its limit, whether the player chose it, the
+  // centipede added it or a save brought it back.
+  claim every holds in @takes { @puzzle.allows(holds) }
+  claim @takes.size >= 1 and @takes[0].is_empty()
+  claim every link in @drawing { link.follower < @puzzle.pauses.size }
   // Nobody gets past the drawing with a wrong one, or changes a pause before then.
   claim if @is_mapped {
     implies(@drawing, @puzzle.links) and implies(@puzzle.links, @drawing)
@@ -58,6 +63,15 @@ pub fn Game.find_take(self, holds: [Hold]) -> Size? {
 
 // Records a take. Hearing the same one again is free.
 pub fn Game.listen(edit self, holds: Holds) {
+  require holds.patience == @puzzle.patience
+  require holds.held.all(hold => hold.foot < @puzzle.feet())
+  claim identical(self, Game { ..old self, takes: @takes })
+  claim if @is_mapped or (old self).find_take(holds.held) is not none {
+    @takes == old @takes
+  } else {
+    @takes == old @takes + [holds.held.sorted_by(hold => hold.foot)]
+  }
+
   if @is_mapped or @find_take(holds.held) is not none { return }
   @takes.push(holds.held.sorted_by(hold => hold.foot))
 }

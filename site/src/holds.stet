@@ -8,17 +8,25 @@ pub Hold is Json
 // The most ticks that a centipede can be held for in one take. Two holds have to share them.
 pub type Patience = Int where it >= 2
 
+// At most two feet are held, each by one snail, and their ticks add up to no more than the limit.
+pub spec fn are_within(held: [Hold], patience: Int) -> Bool {
+  held.size <= 2
+    and (every hold in held { hold.ticks <= patience })
+    and if held.size == 2 {
+      held[0].foot != held[1].foot and held[0].ticks + held[1].ticks <= patience
+    }
+}
+
 pub type Holds { pub readonly patience: Patience, pub readonly held: List<Hold> = [] }
-  claim @held.size <= 2
-  claim every hold in @held { hold.ticks <= @patience }
-  claim if @held.size == 2 {
-    @held[0].foot != @held[1].foot and @held[0].ticks + @held[1].ticks <= @patience
-  }
+  claim are_within(@held, @patience)
 
 pub fn Holds.new(patience: Patience) -> Holds { Holds { patience } }
 
 // Sets up an earlier take's holds again.
 pub fn Holds.repeating(patience: Patience, earlier: [Hold]) -> Holds {
+  claim result.patience == patience
+  claim if are_within(earlier, patience) { result.held == earlier }
+
   var holds = Holds(patience)
   for hold in earlier { holds.toggle(hold.foot) }
   for hold in earlier { holds.set_ticks(hold.foot, hold.ticks) }
@@ -30,6 +38,8 @@ pub fn Holds.has(self, foot: Foot) -> Bool { @held.any(hold => hold.foot == foot
 // Holds a foot, or lets it go. A third foot takes the place of the one that was held first.
 pub fn Holds.toggle(edit self, foot: Foot) {
   claim @has(foot) == not old @has(foot)
+  claim @patience == old @patience
+  claim every hold in @held { hold.foot == foot or (old self).has(hold.foot) }
 
   if @held.find_where(hold => hold.foot == foot) is some(index) {
     _ = @held.remove(index)
@@ -50,6 +60,9 @@ pub fn Holds.longest(self) -> Int {
 
 // Changes how long a held foot is held for. The other hold gives way if they don't both fit.
 pub fn Holds.set_ticks(edit self, foot: Foot, wanted: Int) {
+  claim @patience == old @patience and @held.size == old @held.size
+  claim every index, hold in @held { hold.foot == (old @held)[index].foot }
+
   index = @held.find_where(hold => hold.foot == foot) else return
   ticks = wanted.clamp(1, @longest())
   @held[index] = Hold { foot, ticks }

@@ -1,5 +1,5 @@
 // One centipede's fill. A Puzzle can't be made unless it can be solved.
-import ./holds { Hold, Patience, held_times }
+import ./holds { Hold, Patience, are_within, held_times }
 import ./roll { is_even }
 import ./timing { Link, keeps_time, strike_times }
 
@@ -38,5 +38,9 @@ pub fn Puzzle.checked(links: [Link], pauses: [Int], cure: [Int]) -> Puzzle? {
 }
 
 pub fn Puzzle.feet(self) -> Size { @pauses.size }
+
+pub spec fn Puzzle.allows(self, holds: [Hold]) -> Bool {
+  are_within(holds, @patience) and every hold in holds { hold.foot < @pauses.size }
+}
 
 pub fn Puzzle.play(self, holds: [Hold]) -> List<Int> { held_times(@links, @pauses, holds) }

@@ -15,6 +15,8 @@ pub var level = @saved.level
 pub var game = @saved.game_at(@level)
 pub var holds = Holds(@game.puzzle.patience)
 
+tested claim @holds.patience == @game.puzzle.patience
+
 // The answers to the last check and the last hint are shown until the player's next move.
 pub var verdict: Verdict? = none
 pub var hinted: Foot? = none

@@ -21,6 +21,20 @@ test "Mabel's small delay vanishes, and one more tick gets through" {
     == ["Late: D +1, E +1", "No other foot was late", "No foot held"]
 }
 
+test "the snails get each centipede's own limit, whether the last one's was longer or shorter" {
+  tab = open_tab("/")
+  for (name, limit) in [("Maestro", "19"), ("Pip", "9"), ("Mabel", "12")] {
+    click_all(tab, [name, "Hold A"])
+    expect tab.attribute("Ticks to hold A", "max") == limit
+    tab.click("Hold B")
+    expect tab.is_visible("Two snails share {limit} ticks.")
+  }
+
+  tab.reload()
+  click_all(tab, ["Hold A", "Hold B"])
+  expect tab.is_visible("Two snails share 12 ticks.")
+}
+
 test "changing centipede drops what was half done, and keeps the work" {
   tab = open_tab("/")
   tab.click("Maestro")
