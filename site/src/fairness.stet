@@ -1,10 +1,43 @@
 // Proofs that find_mistake is fair. None of this is built into the page.
 import ./answer { find_mistake, has_chain, implies }
+import ./holds { Hold, held_pauses, held_times }
 import ./puzzle { Puzzle }
-import ./timing { Foot, Link, keeps_time, strikes_on_cue }
+import ./timing { Foot, Link, keeps_time, strike_times, strikes_on_cue }
 
 spec fn are_positive(pauses: [Int]) -> Bool {
   every pause in pauses { pause >= 1 }
+}
+
+// Whichever feet are held, an accepted drawing gives just what the page plays.
+pub proof fn accepted_plays_the_same(puzzle: Puzzle, drawing: [Link], holds: [Hold]) {
+  require find_mistake(puzzle.links, drawing) is none
+  claim held_times(drawing, puzzle.pauses, holds) == puzzle.play(holds)
+
+  held = held_pauses(puzzle.pauses, holds)
+  drawn = held_times(drawing, puzzle.pauses, holds)
+  accepted_sounds_the_same(puzzle.links, drawing, held, puzzle.play(holds), drawn)
+}
+
+// A refused drawing differs from what the page plays, in the original or in a take that the player
+// is allowed to try. So nobody is refused over a link that can't be heard.
+pub proof fn refused_plays_differently(puzzle: Puzzle, drawing: [Link], link: Link, hold: Hold) {
+  require find_mistake(puzzle.links, drawing) == link and link.follower < puzzle.feet()
+  require hold.foot == link.leader and hold.ticks == puzzle.patience
+  claim puzzle.allows([hold])
+  claim strike_times(drawing, puzzle.pauses) != puzzle.times
+    or held_times(drawing, puzzle.pauses, [hold]) != puzzle.play([hold])
+
+  held = held_pauses(puzzle.pauses, [hold])
+  drawn = strike_times(drawing, puzzle.pauses)
+  drawn_held = held_times(drawing, puzzle.pauses, [hold])
+  refused_sounds_different(puzzle, drawing, link, held, drawn, puzzle.play([hold]), drawn_held)
+}
+
+// With no foot held, the page plays the original.
+pub proof fn nothing_held_changes_nothing(puzzle: Puzzle) {
+  claim puzzle.play([]) == puzzle.times
+
+  accepted_sounds_the_same(puzzle.links, puzzle.links, puzzle.pauses, puzzle.times, puzzle.play([]))
 }
 
 // An accepted drawing strikes just as the centipede does, whatever the pauses and the holds.

@@ -74,11 +74,17 @@ pub fn Holds.set_ticks(edit self, foot: Foot, wanted: Int) {
 fn squeezed(hold: Hold, room: Int) -> Hold { Hold { ..hold, ticks: min(hold.ticks, room) } }
 
 pub fn ticks_held(holds: [Hold], foot: Foot) -> Int {
+  claim (result == 0) == every hold in holds { hold.foot != foot }
+  claim result == 0 or any hold in holds { hold.foot == foot and hold.ticks == result }
+
   holds.first_where(hold => hold.foot == foot)?.ticks else 0
 }
 
 // A hold makes its foot's pause that much longer.
 pub fn held_pauses(pauses: [Int], holds: [Hold]) -> List<Int> {
+  claim result.size == pauses.size
+  claim every foot, pause in pauses { result[foot] == pause + ticks_held(holds, foot) }
+
   List.filled_by(pauses.size, foot => pauses[foot] + ticks_held(holds, foot))
 }
 

@@ -1,5 +1,5 @@
 // One centipede's fill. A Puzzle can't be made unless it can be solved.
-import ./holds { Hold, Patience, are_within, held_times }
+import ./holds { Hold, Patience, are_within, held_pauses, held_times }
 import ./roll { is_even }
 import ./timing { Link, keeps_time, strike_times }
 
@@ -43,4 +43,8 @@ pub spec fn Puzzle.allows(self, holds: [Hold]) -> Bool {
   are_within(holds, @patience) and every hold in holds { hold.foot < @pauses.size }
 }
 
-pub fn Puzzle.play(self, holds: [Hold]) -> List<Int> { held_times(@links, @pauses, holds) }
+pub fn Puzzle.play(self, holds: [Hold]) -> List<Int> {
+  claim keeps_time(@links, held_pauses(@pauses, holds), result)
+
+  held_times(@links, @pauses, holds)
+}
