@@ -67,6 +67,15 @@ test "a wrong drawing is answered with a take, which the notebook marks until it
   expect tab.attribute(css(".thread.idle"), "d") == thread_path(links_of("AD")[0])
 }
 
+test "a thread that the original already rules out is refused for free, with the reason" {
+  tab = open_tab("/")
+  tab.click("Otto")
+  draw(tab, "BC")
+  tab.click("Check")
+  expect caption(tab) == "Not yet: look at this take again. Foot C struck without waiting for B."
+  expect tab.is_visible("0 takes · par 4") and tab.count(css(".wrong")) == 1
+}
+
 test "on a phone, checking brings the verdict into view" {
   tab = open_tab("/")
   tab.resize(360, 500)

@@ -1,8 +1,9 @@
 // Proofs that find_mistake is fair. None of this is built into the page.
 import ./answer { find_mistake, has_chain, implies }
-import ./holds { Hold, held_pauses, held_times }
+import ./evidence { Take, explains, explains_foot }
+import ./holds { Hold, held_pauses }
 import ./puzzle { Puzzle }
-import ./timing { Foot, Link, keeps_time, strike_times, strikes_on_cue }
+import ./timing { Foot, Link, keeps_time, last_leader, strikes_on_cue, timing_of }
 
 spec fn are_positive(pauses: [Int]) -> Bool {
   every pause in pauses { pause >= 1 }
@@ -11,10 +12,10 @@ spec fn are_positive(pauses: [Int]) -> Bool {
 // Whichever feet are held, an accepted drawing gives just what the page plays.
 pub proof fn accepted_plays_the_same(puzzle: Puzzle, drawing: [Link], holds: [Hold]) {
   require find_mistake(puzzle.links, drawing) is none
-  claim held_times(drawing, puzzle.pauses, holds) == puzzle.play(holds)
+  claim timing_of(drawing, held_pauses(puzzle.pauses, holds)) == puzzle.play(holds)
 
   held = held_pauses(puzzle.pauses, holds)
-  drawn = held_times(drawing, puzzle.pauses, holds)
+  drawn = timing_of(drawing, held)
   accepted_sounds_the_same(puzzle.links, drawing, held, puzzle.play(holds), drawn)
 }
 
@@ -24,13 +25,78 @@ pub proof fn refused_plays_differently(puzzle: Puzzle, drawing: [Link], link: Li
   require find_mistake(puzzle.links, drawing) == link and link.follower < puzzle.feet()
   require hold.foot == link.leader and hold.ticks == puzzle.patience
   claim puzzle.allows([hold])
-  claim strike_times(drawing, puzzle.pauses) != puzzle.times
-    or held_times(drawing, puzzle.pauses, [hold]) != puzzle.play([hold])
+  claim timing_of(drawing, puzzle.pauses) != puzzle.times
+    or timing_of(drawing, held_pauses(puzzle.pauses, [hold])) != puzzle.play([hold])
 
   held = held_pauses(puzzle.pauses, [hold])
-  drawn = strike_times(drawing, puzzle.pauses)
-  drawn_held = held_times(drawing, puzzle.pauses, [hold])
+  drawn = timing_of(drawing, puzzle.pauses)
+  drawn_held = timing_of(drawing, held)
   refused_sounds_different(puzzle, drawing, link, held, drawn, puzzle.play([hold]), drawn_held)
+}
+
+// The take that the centipede adds for a refused drawing always objects to it.
+pub proof fn long_hold_objects(puzzle: Puzzle, drawing: [Link], link: Link, heard: Take) {
+  require find_mistake(puzzle.links, drawing) == link and link.follower < puzzle.feet()
+  require heard.holds == [Hold { foot: link.leader, ticks: puzzle.patience }]
+  require keeps_time(puzzle.links, held_pauses(puzzle.pauses, heard.holds), heard.times)
+  claim not explains(drawing, puzzle.times, heard)
+
+  held = held_pauses(puzzle.pauses, heard.holds)
+  if has_chain(puzzle.links, link.follower, link.leader) {
+    prove heard.times[link.follower] > puzzle.patience
+    if explains(drawing, puzzle.times, heard) {
+      only_drawn_followers_are_late(drawing, puzzle.times, heard, link.leader, link.follower)
+    }
+  } else {
+    only_followers_move(
+      puzzle.links, puzzle.pauses, held, puzzle.times, heard.times, link.leader, link.follower,
+    )
+    prove heard.times[link.leader] > puzzle.patience
+    prove not explains_foot(drawing, puzzle.times, heard, link.follower)
+  }
+}
+
+proof fn only_drawn_followers_are_late(
+  drawing: [Link],
+  original: [Int],
+  heard: Take,
+  leader: Foot,
+  foot: Foot,
+) {
+  require explains(drawing, original, heard) and heard.times.size == original.size
+  require every hold in heard.holds { hold.foot == leader }
+  require foot < original.size and foot != leader and not has_chain(drawing, foot, leader)
+  claim heard.times[foot] == original[foot]
+  decreases foot
+
+  prove every link in drawing {
+    if link.follower == foot { heard.times[link.leader] == original[link.leader] }
+  } by {
+    only_drawn_followers_are_late(drawing, original, heard, leader, link.leader)
+  }
+
+  prove explains_foot(drawing, original, heard, foot)
+  prove last_leader(drawing, heard.times, foot) == last_leader(drawing, original, foot)
+}
+
+// The notebook never leads a player away from a right drawing.
+pub proof fn no_take_objects_to_a_right_drawing(puzzle: Puzzle, drawing: [Link], heard: Take) {
+  require find_mistake(puzzle.links, drawing) is none
+  require heard.times == puzzle.play(heard.holds)
+  claim explains(drawing, puzzle.times, heard)
+
+  held = held_pauses(puzzle.pauses, heard.holds)
+  drawn = timing_of(drawing, puzzle.pauses)
+  accepted_sounds_the_same(puzzle.links, drawing, puzzle.pauses, puzzle.times, drawn)
+  accepted_sounds_the_same(puzzle.links, drawing, held, heard.times, timing_of(drawing, held))
+  prove keeps_time(drawing, puzzle.pauses, puzzle.times)
+  prove keeps_time(drawing, held, heard.times)
+  prove every foot in 0..puzzle.times.size {
+    explains_foot(drawing, puzzle.times, heard, foot)
+  } by {
+    prove last_leader(drawing, puzzle.times, foot) == puzzle.times[foot] - puzzle.pauses[foot]
+    prove last_leader(drawing, heard.times, foot) == heard.times[foot] - held[foot]
+  }
 }
 
 // With no foot held, the page plays the original.

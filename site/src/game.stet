@@ -1,7 +1,8 @@
 // One go at one centipede: listen and draw, then tune, then roll.
 import json { Json }
 import ./answer { find_mistake, implies }
-import ./evidence { Objection, Take, objections }
+import ./evidence { Objection, Take, explains, objections }
+import ./fairness { long_hold_objects }
 import ./holds { Hold, Holds }
 import ./puzzle { Puzzle }
 import ./roll { is_even }
@@ -54,6 +55,8 @@ pub fn Game.heard(self, take_number: Size) -> Take {
 }
 
 pub fn Game.objections_from(self, take_number: Size) -> List<Objection> {
+  claim result.is_empty() == explains(@drawing, @puzzle.times, @heard(take_number))
+
   objections(@drawing, @puzzle.times, @heard(take_number))
 }
 
@@ -85,7 +88,23 @@ pub fn Game.check(edit self) -> Verdict {
   claim (result is :right)
     == (implies(@drawing, @puzzle.links) and implies(@puzzle.links, @drawing))
   claim if result is :right { @is_mapped }
-  claim @drawing == old @drawing
+  claim @drawing == old @drawing and @puzzle == old @puzzle
+
+  // The take that's named does object, so the caption always has a reason to give.
+  claim if result is :contradicted(number) | :refuted(number) {
+    number < @takes.size and if @objections_from(number) returns found { not found.is_empty() }
+  }
+
+  // A check is free unless it's a wrong guess that fitted every take.
+  claim @was_refuted == (old @was_refuted or result is :refuted(_))
+  claim if result is :refuted(number) {
+    number == old @takes.size
+      and @takes[..number] == old @takes
+      and @takes.size == number + 1
+      and every earlier in 0..number { (old self).objections_from(earlier).is_empty() }
+  } else {
+    @takes == old @takes
+  }
 
   mistake = find_mistake(@puzzle.links, @drawing) else {
     @is_mapped = true
@@ -98,6 +117,7 @@ pub fn Game.check(edit self) -> Verdict {
 
   @was_refuted = true
   @takes.push([Hold { foot: mistake.leader, ticks: @puzzle.patience }])
+  proof long_hold_objects(@puzzle, @drawing, mistake, @heard(@takes.size - 1))
   :refuted(@takes.size - 1)
 }
 

@@ -25,6 +25,7 @@ pub type Puzzle {
   claim keeps_time(@links, @cure, @cured_times) and is_even(@cured_times)
   // A foot can be held for as long as the whole fill, which is enough to expose any link.
   claim every time in @times { time <= @patience }
+  claim @patience == 2 or @times.has(@patience)
 
 pub fn Puzzle.checked(links: [Link], pauses: [Int], cure: [Int]) -> Puzzle? {
   if not 2 <= pauses.size <= most_feet or cure.size != pauses.size { return none }

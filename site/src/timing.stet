@@ -35,6 +35,25 @@ pub spec fn strikes_on_cue(links: [Link], times: [Int], foot: Int, cue: Int) -> 
     and (cue == 0 or any link in links { link.follower == foot and times[link.leader] == cue })
 }
 
+// When the last of a foot's leaders strikes, or 0 if it has none.
+pub spec fn last_leader(links: [Link], times: [Int], foot: Int) -> Int {
+  require foot <= times.size
+  claim strikes_on_cue(links, times, foot, result)
+
+  link = links.last() else return 0
+  others = last_leader(links[..links.size - 1], times, foot)
+  if link.follower == foot { max(others, times[link.leader]) } else { others }
+}
+
+// The timing that any links would give, for proofs about a drawing, which the page never plays.
+pub spec fn timing_of(links: [Link], pauses: [Int]) -> [Int] {
+  claim keeps_time(links, pauses, result)
+
+  pause = pauses.last() else return []
+  earlier = timing_of(links, pauses[..pauses.size - 1])
+  earlier + [last_leader(links, earlier, earlier.size) + pause]
+}
+
 // The tick at which a foot has nobody left to wait for.
 pub fn cue_time(links: [Link], times: [Int], foot: Foot) -> Int {
   require foot <= times.size
