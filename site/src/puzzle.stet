@@ -1,6 +1,6 @@
 // One centipede's fill. A Puzzle can't be made unless it can be solved.
 import ./holds { Hold, Patience, are_within, held_pauses, held_times }
-import ./roll { is_even }
+import ./roll { is_even, is_roll }
 import ./timing { Link, keeps_time, strike_times }
 
 pub const most_feet = 10
@@ -21,8 +21,8 @@ pub type Puzzle {
   claim 2 <= @pauses.size <= most_feet and @cure.size == @pauses.size
   claim every link in @links { link.follower < @pauses.size }
   claim are_allowed(@pauses) and are_allowed(@cure)
-  claim keeps_time(@links, @pauses, @times) and not is_even(@times)
-  claim keeps_time(@links, @cure, @cured_times) and is_even(@cured_times)
+  claim keeps_time(@links, @pauses, @times) and not is_roll(@times)
+  claim keeps_time(@links, @cure, @cured_times) and is_roll(@cured_times)
   // A foot can be held for as long as the whole fill, which is enough to expose any link.
   claim every time in @times { time <= @patience }
   claim @patience == 2 or @times.has(@patience)
