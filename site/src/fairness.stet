@@ -3,7 +3,7 @@ import ./answer { find_mistake, has_chain, implies }
 import ./evidence { Take, explains, explains_foot }
 import ./holds { Hold, held_pauses }
 import ./puzzle { Puzzle }
-import ./timing { Foot, Link, keeps_time, last_leader, strikes_on_cue, timing_of }
+import ./timing { Foot, Link, keeps_time, last_leader, strikes_on_cue, timing_is_unique, timing_of }
 
 spec fn are_positive(pauses: [Int]) -> Bool {
   every pause in pauses { pause >= 1 }
@@ -103,7 +103,7 @@ pub proof fn no_take_objects_to_a_right_drawing(puzzle: Puzzle, drawing: [Link],
 pub proof fn nothing_held_changes_nothing(puzzle: Puzzle) {
   claim puzzle.play([]) == puzzle.times
 
-  accepted_sounds_the_same(puzzle.links, puzzle.links, puzzle.pauses, puzzle.times, puzzle.play([]))
+  timing_is_unique(puzzle.links, puzzle.pauses, puzzle.times, puzzle.play([]))
 }
 
 // An accepted drawing strikes just as the centipede does, whatever the pauses and the holds.

@@ -5,9 +5,9 @@ import ./evidence { Objection, Take, explains, objections }
 import ./fairness { long_hold_objects }
 import ./holds { Hold, Holds }
 import ./puzzle { Puzzle }
-import ./roll { is_even }
-import ./timing { Foot, Link, strike_times }
-import ./tuning { Tuning }
+import ./roll { is_even, is_roll }
+import ./timing { Foot, Link, strike_times, timing_is_unique, timing_of }
+import ./tuning { Tuning, distance }
 
 pub type Phase = mapping | tuning | rolling
 
@@ -38,12 +38,32 @@ pub type Game {
     implies(@drawing, @puzzle.links) and implies(@puzzle.links, @drawing)
   }
   claim @is_mapped or @tuning.pauses == @puzzle.pauses
+  // The tuning starts from this centipede's stumble, and its hints aim at this centipede's cure.
+  claim @tuning.original == @puzzle.pauses and @tuning.cure == @puzzle.cure
 
 pub fn Game.new(puzzle: Puzzle) -> Game { Game { puzzle, tuning: Tuning(puzzle) } }
 
-pub fn Game.tuned_times(self) -> List<Int> { strike_times(@puzzle.links, @tuning.pauses) }
+pub fn Game.tuned_times(self) -> List<Int> {
+  claim result == timing_of(@puzzle.links, @tuning.pauses)
+
+  times = strike_times(@puzzle.links, @tuning.pauses)
+  proof timing_is_unique(
+    @puzzle.links,
+    @tuning.pauses,
+    times,
+    timing_of(@puzzle.links, @tuning.pauses),
+  )
+  times
+}
+
+spec fn Game.is_won(self) -> Bool {
+  @is_mapped and is_roll(timing_of(@puzzle.links, @tuning.pauses))
+}
 
 pub fn Game.phase(self) -> Phase {
+  claim (result is :mapping) == not @is_mapped
+  claim (result is :rolling) == @is_won()
+
   if not @is_mapped { return :mapping }
   if is_even(@tuned_times()) { :rolling } else { :tuning }
 }
@@ -122,6 +142,13 @@ pub fn Game.check(edit self) -> Verdict {
 }
 
 pub fn Game.set_pause(edit self, foot: Foot, pause: Int) {
+  claim identical(self, Game { ..old self, tuning: @tuning })
+  claim if @is_mapped and not old @is_won() and old @tuning.can_set(foot, pause) {
+    @tuning.pauses == (old @tuning.pauses).with_item_at(foot, pause)
+  } else {
+    identical(self, old self)
+  }
+
   if @phase() is :tuning { @tuning.set(foot, pause) }
 }
 
@@ -130,9 +157,50 @@ pub fn Game.reset_pauses(edit self) {
 }
 
 pub fn Game.follow_hint(edit self) -> Foot? {
+  // Until the roll is even there's always a hint, and it gets one pause closer to the cure.
+  claim (result is not none) == (old @is_mapped and not old @is_won())
+  claim if result is none {
+    identical(self, old self)
+  } else {
+    identical(self, Game { ..old self, tuning: @tuning, was_hinted: true })
+      and @uncured() == old @uncured() - 1
+  }
+
   if @phase() is not :tuning { return none }
+  proof cure_wins(self)
   @was_hinted = true
   @tuning.follow_hint()
+}
+
+spec fn Game.uncured(self) -> Int { distance(@tuning.cure, @tuning.pauses) }
+
+proof fn cure_wins(game: Game) {
+  claim if game.is_mapped and game.tuning.pauses == game.puzzle.cure { game.is_won() }
+
+  puzzle = game.puzzle
+  if game.tuning.pauses == puzzle.cure {
+    timing_is_unique(
+      puzzle.links,
+      puzzle.cure,
+      puzzle.cured_times,
+      timing_of(puzzle.links, game.tuning.pauses),
+    )
+  }
+}
+
+// From any position after a right drawing, taking hints ends, and it ends on an even roll. The page
+// never calls this. It's here for its claims.
+pub fn phase_after_hints(take game: Game) -> Phase {
+  require game.is_mapped
+  claim terminates
+  claim result is :rolling
+
+  loop {
+    invariant game.is_mapped
+    decreases game.uncured()
+
+    if game.follow_hint() is none { return game.phase() }
+  }
 }
 
 pub type Star = few_takes | no_guessing | no_hints

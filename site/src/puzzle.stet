@@ -6,7 +6,11 @@ import ./timing { Link, keeps_time, strike_times }
 pub const most_feet = 10
 pub const longest_pause = 9
 
-pub fn are_allowed(pauses: [Int]) -> Bool { pauses.all(pause => 1 <= pause <= longest_pause) }
+pub fn are_allowed(pauses: [Int]) -> Bool {
+  claim result == every pause in pauses { 1 <= pause <= 9 }
+
+  pauses.all(pause => 1 <= pause <= longest_pause)
+}
 
 pub type Puzzle {
   pub readonly links: List<Link>,

@@ -2,7 +2,11 @@
 import ./puzzle { Puzzle, are_allowed, longest_pause }
 import ./timing { Foot }
 
-pub type Tuning { original: List<Int>, cure: List<Int>, pub readonly pauses: List<Int> }
+pub type Tuning {
+  pub readonly original: List<Int>,
+  pub readonly cure: List<Int>,
+  pub readonly pauses: List<Int>,
+}
   claim @original.size == @pauses.size and @cure.size == @pauses.size
   claim are_allowed(@original) and are_allowed(@cure) and are_allowed(@pauses)
   claim distance(@original, @pauses) <= distance(@original, @cure)
@@ -19,6 +23,12 @@ pub fn Tuning.changes(self) -> Int { count_differences(@original, @pauses) }
 pub fn Tuning.is_changed(self, foot: Foot) -> Bool { @pauses[foot] != @original[foot] }
 
 pub fn Tuning.can_set(self, foot: Foot, pause: Int) -> Bool {
+  // A change is allowed just when it leaves no more pauses changed than the cure needs.
+  claim if foot < @pauses.size and pause != @pauses[foot] {
+    changed = @pauses.with_item_at(foot, pause)
+    result == (1 <= pause <= 9 and distance(@original, changed) <= distance(@original, @cure))
+  }
+
   foot < @pauses.size
     and 1 <= pause <= longest_pause
     and (@is_changed(foot) or @changes() < @allowance())
@@ -27,11 +37,17 @@ pub fn Tuning.can_set(self, foot: Foot, pause: Int) -> Bool {
 // A change that isn't allowed does nothing.
 pub fn Tuning.set(edit self, foot: Foot, pause: Int) {
   claim if old @can_set(foot, pause) { @pauses[foot] == pause } else { identical(self, old self) }
+  claim @cure == old @cure and @original == old @original
+  claim every other in 0..@pauses.size { other == foot or @pauses[other] == (old @pauses)[other] }
 
   if @can_set(foot, pause) { @pauses[foot] = pause }
 }
 
-pub fn Tuning.reset(edit self) { @pauses = @original }
+pub fn Tuning.reset(edit self) {
+  claim identical(self, Tuning { ..old self, pauses: old @original })
+
+  @pauses = @original
+}
 
 // Makes one allowed change toward the cure, and returns its foot. Since each hint gets closer, the
 // even roll can be reached from wherever the player has got to.
@@ -72,7 +88,8 @@ fn Tuning.first_uncured(self) -> Foot? {
   none
 }
 
-spec fn distance(one: [Int], other: [Int]) -> Int {
+// How many feet have different pauses.
+pub spec fn distance(one: [Int], other: [Int]) -> Int {
   differences_before(one, other, min(one.size, other.size))
 }
 
