@@ -21,16 +21,46 @@ pub spec fn has_chain(links: [Link], follower: Foot, leader: Foot) -> Bool {
   }
 }
 
+// A foot only ever waits for feet nearer the head, so waiting never forms a loop.
+pub proof fn chain_runs_tailward(links: [Link], follower: Foot, leader: Foot) {
+  require has_chain(links, follower, leader)
+  claim leader < follower
+  decreases follower
+
+  prove every link in links {
+    if link.follower == follower and has_chain(links, link.leader, leader) { leader < follower }
+  } by {
+    chain_runs_tailward(links, link.leader, leader)
+  }
+}
+
 // A link is idle if a longer chain joins the same two feet. That chain always finishes later, so
 // the link can never affect the timing.
 pub fn is_idle(links: [Link], link: Link) -> Bool {
+  claim result == has_detour(links, link)
+
   links.any(
     other => other.follower == link.follower and waits_for(links, other.leader, link.leader)
   )
 }
 
+pub spec fn has_detour(links: [Link], link: Link) -> Bool {
+  any other in links {
+    other.follower == link.follower and has_chain(links, other.leader, link.leader)
+  }
+}
+
 // The links that an answer has to have.
-pub fn needed_links(links: [Link]) -> List<Link> { links.filter(link => not is_idle(links, link)) }
+pub fn needed_links(links: [Link]) -> List<Link> {
+  claim are_needed(links, result)
+
+  links.filter(link => not is_idle(links, link))
+}
+
+pub spec fn are_needed(links: [Link], needed: [Link]) -> Bool {
+  (every link in links { has_detour(links, link) or needed.has(link) })
+    and every link in needed { links.has(link) and not has_detour(links, link) }
+}
 
 pub spec fn implies(links: [Link], others: [Link]) -> Bool {
   every link in others { has_chain(links, link.follower, link.leader) }
