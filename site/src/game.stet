@@ -100,6 +100,12 @@ pub fn Game.listen(edit self, holds: Holds) {
 }
 
 pub fn Game.toggle_link(edit self, link: Link) {
+  claim identical(self, Game { ..old self, drawing: @drawing })
+  claim every other: Link {
+    is_toggled = other == link and not @is_mapped and link.follower < @puzzle.pauses.size
+    @drawing.has(other) == ((old @drawing).has(other) != is_toggled)
+  }
+
   if @is_mapped or link.follower >= @puzzle.feet() { return }
   if @drawing.has(link) { @drawing.retain(other => other != link) } else { @drawing.push(link) }
 }
@@ -109,6 +115,7 @@ pub fn Game.check(edit self) -> Verdict {
     == (implies(@drawing, @puzzle.links) and implies(@puzzle.links, @drawing))
   claim if result is :right { @is_mapped }
   claim @drawing == old @drawing and @puzzle == old @puzzle
+  claim @tuning == old @tuning and @was_hinted == old @was_hinted
 
   // The take that's named does object, so the caption always has a reason to give.
   claim if result is :contradicted(number) | :refuted(number) {
@@ -153,6 +160,9 @@ pub fn Game.set_pause(edit self, foot: Foot, pause: Int) {
 }
 
 pub fn Game.reset_pauses(edit self) {
+  claim identical(self, Game { ..old self, tuning: @tuning })
+  claim @tuning.pauses == if old @is_won() { old @tuning.pauses } else { @puzzle.pauses }
+
   if @phase() is :tuning { @tuning.reset() }
 }
 
@@ -206,6 +216,11 @@ pub fn phase_after_hints(take game: Game) -> Phase {
 pub type Star = few_takes | no_guessing | no_hints
 
 pub fn Game.stars(self, par: Int) -> List<Star> {
+  claim result.size <= 3
+  claim result.has(:few_takes) == (@is_won() and @takes.size - 1 <= par)
+  claim result.has(:no_guessing) == (@is_won() and not @was_refuted)
+  claim result.has(:no_hints) == (@is_won() and not @was_hinted)
+
   if @phase() is not :rolling { return [] }
   Star.all.filter(star => match star {
     :few_takes => @takes_used() <= par
@@ -238,6 +253,9 @@ pub fn Game.saved(self) -> SavedGame {
 
 // Makes the saved moves again, so that even a damaged save has to keep the rules.
 pub fn Game.restored(puzzle: Puzzle, saved: SavedGame) -> Game {
+  claim result.puzzle == puzzle
+  claim result.was_refuted == saved.was_refuted and result.was_hinted == saved.was_hinted
+
   var game = Game { ..Game(puzzle), was_refuted: saved.was_refuted, was_hinted: saved.was_hinted }
   for holds in saved.takes {
     game.listen(Holds.repeating(puzzle.patience, holds.filter(hold => hold.foot < puzzle.feet())))

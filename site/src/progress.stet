@@ -32,6 +32,10 @@ pub fn Progress.best_stars(self, level: Level) -> Int {
 }
 
 pub fn Progress.record(edit self, level: Level, game: Game) {
+  // A centipede's best stars are never lost, and playing one leaves the others' saves alone.
+  claim @best_stars(level) >= old @best_stars(level)
+  claim every entry in old @entries { entry.level == level or @entries.has(entry) }
+
   best_stars = max(@best_stars(level), game.stars(level.par()).size)
   @entries.retain(entry => entry.level != level)
   @entries.push(Entry { level, game: game.saved(), best_stars })

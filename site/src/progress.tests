@@ -1,5 +1,7 @@
-import ./holds { Hold }
+import json
+import ./holds { Hold, Holds }
 import ./notation { links_of }
+import ./timing { link_between }
 
 test "a forged save can't skip the drawing or break the allowance" {
   puzzle = Level.band(:pip).puzzle()
@@ -16,4 +18,74 @@ test "a forged save can't skip the drawing or break the allowance" {
   expect game.takes_used() == 1 and game.heard(1).times == [2, 13, 7, 9]
   mapped = Game.restored(puzzle, SavedGame { ..forged, drawing: puzzle.links })
   expect mapped.tuning.pauses == [1, 2, 5, 2]
+}
+
+type Move =
+  | listen(holds: List<(u8, u8)>)
+  | toggle(one: u8, other: u8)
+  | check
+  | solve
+  | set_pause(foot: u8, pause: u8)
+  | hint
+  | reset
+  | start_over
+
+fn make_move(edit game: Game, move: Move) {
+  feet = game.puzzle.feet()
+  match move {
+    :listen(wanted) => {
+      var holds = Holds(game.puzzle.patience)
+      for (foot, ticks) in wanted {
+        holds.toggle(foot % feet)
+        holds.set_ticks(foot % feet, ticks % 24)
+      }
+
+      game.listen(holds)
+    }
+    :toggle(one, other) => game.toggle_link(link_between(one % feet, other % feet) else return)
+    :check => _ = game.check()
+    :solve => {
+      for link in game.drawing + game.puzzle.links { game.toggle_link(link) }
+      _ = game.check()
+    }
+    :set_pause(foot, pause) => game.set_pause(foot % feet, pause % 11)
+    :hint => _ = game.follow_hint()
+    :reset => game.reset_pauses()
+    :start_over => game = Game(game.puzzle)
+  }
+}
+
+type Moves = List<(Bool, Move)> where it.size <= 30
+
+test "after any moves on two centipedes, a save brings back both games and their best stars" (
+  one: Level,
+  other: Level,
+  moves: Moves,
+) {
+  levels = [one, other]
+  var progress = Progress()
+  var games = levels.map(level => Game(level.puzzle()))
+  var best = [0, 0]
+  for (is_other, move) in moves {
+    index = if is_other and other != one { 1 } else { 0 }
+    make_move(edit games[index], move)
+    best[index] = max(best[index], games[index].stars(levels[index].par()).size)
+    progress.record(levels[index], games[index])
+    progress = json.decode<Progress>(json.encode(progress))
+    for checked in 0..if other == one { 1 } else { 2 } {
+      expect progress.game_at(levels[checked]) == games[checked]
+      expect progress.best_stars(levels[checked]) == best[checked]
+    }
+  }
+}
+
+test "any save at all gives a game that can be played, and saved again" (
+  level: Level,
+  saved: SavedGame,
+  moves: Moves,
+) {
+  var game = Game.restored(level.puzzle(), saved)
+  for (_, move) in moves { make_move(edit game, move) }
+  for number in 0..game.takes.size { _ = game.objections_from(number) }
+  expect Game.restored(level.puzzle(), game.saved()) == game
 }
