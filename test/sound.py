@@ -34,10 +34,13 @@ async function until(find) {
 }
 
 (async () => {
-  (await until(() => document.querySelector('[aria-label="Hold C"]'))).click();
+  // The original is started first, and moving a snail has to silence it.
+  (await until(() => document.querySelector("button.play"))).click();
+  await until(() => context);
+  document.querySelector('[aria-label="Hold C"]').click();
   await until(() => document.querySelector(".snail"));
   document.querySelector("button.play").click();
-  const sound = await (await until(() => context)).startRendering();
+  const sound = await context.startRendering();
   const body = new Blob([sound.getChannelData(0), sound.getChannelData(1)]);
   await fetch("/recording", { method: "POST", body });
 })();

@@ -1,5 +1,7 @@
 import test_tabs { css, open_tab, wait }
-import ./helpers { SilentSpeaker, caption, drum_times, marks, sounding, times_in, woodblock_times }
+import ./helpers {
+  SilentSpeaker, caption, drum_times, marks, sounding, style_number, times_in, woodblock_times,
+}
 
 with test_tabs, Speaker = SilentSpeaker {}
 
@@ -138,4 +140,39 @@ test "unmuting brings back the rest of the fill" {
 
   // The last frame was at most 17 ms ago, and the first came at most 17 ms after the click.
   expect 770 - 600 <= drum_times()[0] <= 770 - 600 + 34 and drum_times()[1] == drum_times()[0] + 220
+}
+
+test "a slider cuts the sound off, and leaves a tick for the other snail" {
+  tab = open_tab("/")
+  for label in ["Hold A", "Hold C", "Slow", "Listen"] { tab.click(label) }
+  expect woodblock_times() == [440, 880, 1540, 1980] and drum_times() == [1100, 1540, 2860, 3300]
+  expect tab.texts(css(".outcome")) == ["Listening…", "No foot held"]
+  expect tab.attribute("Ticks to hold A", "max") == "8"
+  tab.type("Ticks to hold A", "2")
+  expect sounding().is_empty()
+
+  // C is held too, but it's later than its own snail made it.
+  expect tab.texts(css(".outcome")) == ["Late: B +3, C +6, D +6", "No foot held"]
+}
+
+test "the playhead keeps up with the sound, and the score has room for the latest beat" {
+  tab = open_tab("/")
+  tab.click("Hold A")
+  tab.type("Ticks to hold A", "9")
+  tab.click("Listen")
+  wait(1800ms)
+  style = tab.attribute(css(".playhead"), "style") else ""
+  tick = (style.cut(':').1 else "").cut(';').0.trim().to_float() else 0.0
+
+  // That's 1,720 ms after the lead-in, less a frame of 17 ms at each end.
+  expect 1686.0 <= tick * 110.0 <= 1720.0
+  wait(1s)
+  expect marks(tab, ".beat") == [11, 13, 16, 18] and style_number(tab, ".score", "--ticks") == 19
+}
+
+test "a key that's held down acts just once" {
+  tab = open_tab("/")
+  tab.key_down("c")
+  tab.key_repeat("c")
+  expect tab.count(css(".snail")) == 1
 }

@@ -94,3 +94,28 @@ test "a refuting take moves the slider all the way, even after two feet were hel
   tab.click("Check")
   expect tab.value("Ticks to hold C") == "9" and tab.count(css(".snail")) == 1
 }
+
+test "a second finger neither moves a thread nor ends it" {
+  tab = open_tab("/")
+  tab.finger_down("Thread A", 30.0, 30.0)
+  tab.finger_move("Thread C", 30.0, 30.0)
+  tab.finger_down(css(".picture"), 5.0, 5.0, finger: 2)
+  tab.finger_move("Thread D", 30.0, 30.0, finger: 2)
+  tab.finger_up(finger: 2)
+  expect tab.count(css(".loose")) == 1 and tab.count(css(".drawn")) == 0
+  tab.finger_up()
+  expect tab.texts(css(".drawn")) == ["C waits for A"]
+}
+
+test "the verdict is about the take that's replayed, and goes with the next move" {
+  tab = open_tab("/")
+  for label in ["Hold C", "Hold D", "Listen", "Hold C", "Listen"] { tab.click(label) }
+  draw(tab, "AB AC AD")
+  tab.click("Thread B")
+  tab.click("Check")
+  expect tab.texts(css(".take[aria-current=true] b")) == ["Held C by 3 and D by 3"]
+  expect drum_times() == [220, 440, 1100, 1650]
+  expect caption(tab).ends_with("Foot D was 6 late, but by your threads it would be 3 late.")
+  tab.click("Hold A")
+  expect caption(tab).ends_with("Join their letters with a thread.")
+}

@@ -71,3 +71,53 @@ test "a wrong guess and a hint each cost a star" {
   tab.click("Hint")
   expect tab.texts(css(".earned")) == ["At most 3 takes (you used 1)"]
 }
+
+test "an even roll that isn't the cure wins too, and is the one that's played" {
+  tab = open_tab("/")
+  tab.click("Mabel")
+  draw(tab, "AB AC BD CD DE")
+  tab.click("Check")
+  expect tab.is_disabled("Shorten B")
+  for _ in 0..3 { tab.click("Lengthen B") }
+  expect tab.texts(css(".gaps li")) == ["4", "2", "2", "2"] and tab.count(css(".happy")) == 0
+  for _ in 0..4 { tab.click("Shorten C") }
+  expect tab.is_visible("An even roll!") and tab.count(css(".happy")) == 1
+  expect drum_times()[..5] == [192, 576, 384, 768, 960]
+  expect tab.is_disabled("Shorten C") and tab.is_disabled("Lengthen C")
+}
+
+test "a pause stops at 9, the score makes room for it, and the caption says why the rest are shut" {
+  tab = mapped_pip()
+  for _ in 0..7 { tab.click("Lengthen D") }
+  expect tab.is_disabled("Lengthen D") and tab.is_disabled("Lengthen A")
+  expect marks(tab, ".beat") == [2, 4, 7, 16] and style_number(tab, ".score", "--ticks") == 17
+  expect caption(tab).starts_with("That’s as many pauses as you may change.")
+}
+
+test "changing a pause cuts the sound off, but a snail's key no longer does anything" {
+  tab = mapped_pip()
+  for label in ["Lengthen A", "Slow", "Listen"] { tab.click(label) }
+  tab.press("c")
+  expect drum_times() == [660, 1100, 1760, 2200] and tab.count(css(".snail")) == 0
+  tab.click(each("Lengthen A", "Put pauses back"))
+  expect sounding().is_empty()
+}
+
+test "the last hint starts the finale" {
+  tab = mapped_pip()
+  tab.click("Hint")
+  expect sounding().last()?.voice is some(:cymbal)
+}
+
+test "one take over par loses its star, here and in the lineup" {
+  tab = open_tab("/")
+  for name in ["A", "B", "C", "D"] {
+    tab.click("Hold {name}")
+    tab.click("Listen")
+  }
+
+  draw(tab, "AB AC CD")
+  for label in ["Check", "Shorten C"] { tab.click(label) }
+  expect tab.texts(css(".earned")) == ["No wrong guesses", "No hints"]
+  expect tab.texts(css(".stars")) == ["★★"]
+}

@@ -61,3 +61,10 @@ test "each sound is loud enough, leaves room for another, and dies away" {
   expect wave.any(sample => sample > 0.2) and wave.all(sample => sample.abs() < 0.75)
   expect wave[wave.size - 50..].all(sample => sample.abs() < 0.001)
 }
+
+test "each foot has a drum and a woodblock of its own" {
+  foot = each(1..10)
+  expect pitches[foot] < pitches[foot - 1]
+  expect samples(:drum(foot)) != samples(:drum(foot - 1))
+  expect samples(:woodblock(foot)) != samples(:woodblock(foot - 1))
+}

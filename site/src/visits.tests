@@ -67,6 +67,8 @@ test "starting over asks first, and keeps the best stars" {
   expect tab.is_visible("An even roll!")
   click_all(tab, ["Start over", "Clear and start over"])
   expect tab.is_disabled("Check") and tab.texts(css(".stars")) == ["★★★"]
+  tab.reload()
+  expect tab.is_disabled("Check") and tab.texts(css(".stars")) == ["★★★"]
 }
 
 test "two tabs add to each other's work" {
@@ -78,6 +80,14 @@ test "two tabs add to each other's work" {
   draw(one, "AC")
   expect one.texts(css(".drawn")) == ["B waits for A", "C waits for A", "D waits for C"]
   expect other.texts(css(".drawn")) == ["F waits for E"]
+}
+
+test "a move on another centipede in another tab leaves this tab's snails alone" {
+  (one, other) = (open_tab("/"), open_tab("/"))
+  click_all(one, ["Hold C", "Listen"])
+  other.click("Otto")
+  draw(other, "EF")
+  expect one.count(css(".snail")) == 1 and one.is_visible("1 take · par 3")
 }
 
 test "a wild centipede is called up by its number" {
@@ -121,6 +131,7 @@ test "going from a long centipede's tuning to a short one's shows the short one"
   draw(tab, "AB AC BD CD CE BF EF")
   tab.click("Check")
   expect tab.count(css(".thread.idle")) == 1 and caption(tab).contains("A dotted thread")
+  expect tab.count(css(".cue")) == 7
   tab.click("Pip")
   expect tab.texts(css(".stepper b")) == ["2", "2", "5", "2"]
 }
