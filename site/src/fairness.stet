@@ -1,9 +1,10 @@
-// Proofs that find_mistake is fair. None of this is built into the page.
+// Proofs that the verdict on a drawing, and the evidence given for it, are fair. None of this is
+// built into the page.
 import ./answer { find_mistake, has_chain, implies }
 import ./evidence { Take, explains, explains_foot }
 import ./holds { Hold, held_pauses }
 import ./puzzle { Puzzle }
-import ./timing { Foot, Link, keeps_time, last_leader, strikes_on_cue, timing_is_unique, timing_of }
+import ./timing { Foot, Link, keeps_time, strikes_on_cue, timing_is_unique, timing_of }
 
 spec fn are_positive(pauses: [Int]) -> Bool {
   every pause in pauses { pause >= 1 }
@@ -43,6 +44,7 @@ pub proof fn long_hold_objects(puzzle: Puzzle, drawing: [Link], link: Link, hear
 
   held = held_pauses(puzzle.pauses, heard.holds)
   if has_chain(puzzle.links, link.follower, link.leader) {
+    // The follower really is late, but by the drawing it would be on time.
     prove heard.times[link.follower] > puzzle.patience
     if explains(drawing, puzzle.times, heard) {
       only_drawn_followers_are_late(drawing, puzzle.times, heard, link.leader, link.follower)
@@ -51,6 +53,8 @@ pub proof fn long_hold_objects(puzzle: Puzzle, drawing: [Link], link: Link, hear
     only_followers_move(
       puzzle.links, puzzle.pauses, held, puzzle.times, heard.times, link.leader, link.follower,
     )
+
+    // The follower is on time, so it strikes before the foot that it's drawn as waiting for.
     prove heard.times[link.leader] > puzzle.patience
     prove not explains_foot(drawing, puzzle.times, heard, link.follower)
   }
@@ -74,9 +78,6 @@ proof fn only_drawn_followers_are_late(
   } by {
     only_drawn_followers_are_late(drawing, original, heard, leader, link.leader)
   }
-
-  prove explains_foot(drawing, original, heard, foot)
-  prove last_leader(drawing, heard.times, foot) == last_leader(drawing, original, foot)
 }
 
 // The notebook never leads a player away from a right drawing.
@@ -89,14 +90,9 @@ pub proof fn no_take_objects_to_a_right_drawing(puzzle: Puzzle, drawing: [Link],
   drawn = timing_of(drawing, puzzle.pauses)
   accepted_sounds_the_same(puzzle.links, drawing, puzzle.pauses, puzzle.times, drawn)
   accepted_sounds_the_same(puzzle.links, drawing, held, heard.times, timing_of(drawing, held))
-  prove keeps_time(drawing, puzzle.pauses, puzzle.times)
-  prove keeps_time(drawing, held, heard.times)
-  prove every foot in 0..puzzle.times.size {
-    explains_foot(drawing, puzzle.times, heard, foot)
-  } by {
-    prove last_leader(drawing, puzzle.times, foot) == puzzle.times[foot] - puzzle.pauses[foot]
-    prove last_leader(drawing, heard.times, foot) == heard.times[foot] - held[foot]
-  }
+
+  // So the drawing keeps time with both the original and the take.
+  prove keeps_time(drawing, puzzle.pauses, puzzle.times) and keeps_time(drawing, held, heard.times)
 }
 
 // With no foot held, the page plays the original.

@@ -206,7 +206,6 @@ pub fn phase_after_hints(take game: Game) -> Phase {
   claim result is :rolling
 
   loop {
-    invariant game.is_mapped
     decreases game.uncured()
 
     if game.follow_hint() is none { return game.phase() }

@@ -42,12 +42,8 @@ proof fn roll_has_every_beat(times: [Int], first: Int, last: Int, gap: Int) {
 
   beats = times.sorted()
   step = beats[1] - beats[0]
-  prove every beat in 0..beats.size { beats[beat] == beats[0] + beat * step } by {
-    gaps_add_up(beats, step, beat)
-  }
+  prove every beat in 0..beats.size { beats[beat] == beats[0] + beat * step }
 
-  prove beats.size == times.size
-  prove first == beats[0]
   prove last == beats[beats.size - 1]
   prove last - first == (times.size - 1) * step
   prove gap == step
@@ -56,31 +52,14 @@ proof fn roll_has_every_beat(times: [Int], first: Int, last: Int, gap: Int) {
   }
 }
 
-proof fn gaps_add_up(beats: [Int], gap: Int, index: Int) {
-  require has_gap(beats, gap) and 0 <= index < beats.size
-  claim beats[index] == beats[0] + index * gap
-  decreases index
-
-  if index > 0 { gaps_add_up(beats, gap, index - 1) }
-}
-
 // There are as many beats as feet, so if every beat is struck, each is struck just once.
 proof fn every_beat_makes_a_roll(times: [Int], start: Int, gap: Int) {
   require times.size >= 2 and has_every_beat(times, start, gap)
   claim is_roll(times)
 
   ideal = range_list(0, times.size).map(beat => start + beat * gap)
-  prove every i in 0..ideal.size { ideal[i] == start + i * gap }
-  prove has_gap(ideal, gap)
-  prove ideal.strictly_sorted((a, b) => a < b)
-  prove ideal.all_distinct(time => time)
-  prove every time in ideal { times.has(time) }
   pigeonhole(ideal, time => time, times)
   beats = times.sorted()
-  prove beats.all_distinct(time => time)
-  prove beats.strictly_sorted((a, b) => a < b)
-  prove every time in beats { ideal.has(time) }
-  prove every time in ideal { beats.has(time) }
   same_members_sorted(beats, ideal, (a, b) => a < b)
 }
 

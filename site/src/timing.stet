@@ -81,20 +81,5 @@ pub proof fn timing_is_unique(links: [Link], pauses: [Int], one: [Int], other: [
   require keeps_time(links, pauses, one) and keeps_time(links, pauses, other)
   claim one == other
 
-  prove every foot in 0..pauses.size { one[foot] == other[foot] } by {
-    strike_is_unique(links, pauses, one, other, foot)
-  }
-}
-
-proof fn strike_is_unique(links: [Link], pauses: [Int], one: [Int], other: [Int], foot: Int) {
-  require keeps_time(links, pauses, one) and keeps_time(links, pauses, other)
-  require 0 <= foot < pauses.size
-  claim one[foot] == other[foot]
-  decreases foot
-
-  prove every link in links {
-    if link.follower == foot { one[link.leader] == other[link.leader] }
-  } by {
-    strike_is_unique(links, pauses, one, other, link.leader)
-  }
+  prove every foot in 0..pauses.size { one[foot] == other[foot] }
 }
