@@ -3,10 +3,10 @@ import json { Json }
 import ./answer { find_mistake, implies }
 import ./evidence { Objection, Take, explains, objections }
 import ./fairness { long_hold_objects }
-import ./holds { Hold, Holds }
+import ./holds { Hold, Holds, held_pauses }
 import ./puzzle { Puzzle }
 import ./roll { is_even, is_roll }
-import ./timing { Foot, Link, strike_times, timing_is_unique, timing_of }
+import ./timing { Foot, Link, keeps_time, strike_times, timing_is_unique, timing_of }
 import ./tuning { Tuning, distance }
 
 pub type Phase = mapping | tuning | rolling
@@ -71,6 +71,9 @@ pub fn Game.phase(self) -> Phase {
 pub fn Game.takes_used(self) -> Int { @takes.size - 1 }
 
 pub fn Game.heard(self, take_number: Size) -> Take {
+  claim result.holds == @takes[take_number]
+  claim keeps_time(@puzzle.links, held_pauses(@puzzle.pauses, result.holds), result.times)
+
   Take { holds: @takes[take_number], times: @puzzle.play(@takes[take_number]) }
 }
 
