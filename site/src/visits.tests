@@ -54,6 +54,8 @@ test "a reload keeps the pauses, and doesn't forgive a guess or a hint" {
   draw(tab, "BD")
   click_all(tab, ["Check", "Hint"])
   expect caption(tab) == "The snails set B’s pause to 2."
+  click_all(tab, ["Lengthen B", "Shorten B"])
+  expect caption(tab) == "When a foot moves, the feet that wait for it may move too."
   tab.reload()
   expect tab.texts(css(".stepper b")) == ["2", "2", "6", "2", "2"]
   click_all(tab, ["Shorten C", "Shorten C"])
