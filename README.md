@@ -9,7 +9,8 @@ A listening puzzle. A centipede's drum fill stumbles, and each of its feet is se
 There are seven centipedes to learn from, and 9,999 wild ones that are called up by number. The page synthesizes its own sound, can be played muted or from the keyboard, and keeps your progress in the browser.
 
     stet run --watch      # serves the page
-    stet test             # add --browser for the one test that uses real Web Audio
+    stet test             # add --browser for the one test that plays real Web Audio
+    stet test --scripts   # also records the built page's sound, which needs Python and Chromium
     stet prove
     stet release          # writes the site to site/dist
 
@@ -17,15 +18,21 @@ It's written in Stet, whose pages are experimental. It has only been tried in Ch
 
 ## The rules that it keeps
 
-| Rule | What's proved | What's only tested |
+| Rule | What's proved | What's only tested, or checked as it runs |
 |-|-|-|
-| Each foot strikes a whole number of ticks after the last foot that it waits for. | The strike times keep this rule, for any links and pauses (timing.stet). | That a hold lengthens the right pause, and that the sound and the score follow those times. |
-| Waiting never forms a loop. | A link always points from head to tail. That's part of its type, and is checked at run time wherever it isn't proved. | |
-| One or two feet are held at a time. | The snails are never on more than two feet, and their ticks never add up to more than their limit (holds.stet). | That they're given this centipede's limit. |
-| Links that can never affect the timing aren't required. | A drawing is accepted just when it joins the same feet, directly or through others (answer.stet, game.stet). An accepted drawing gives the centipede's own timing for any pauses of a tick or more. A refused one gives a different timing, either as it is or with one foot held as long as it may be (fairness.stet). | Choosing the take that shows up a wrong drawing, the notebook's objections, and which threads are dotted. |
-| The even roll can always be reached. | Every puzzle has pauses from 1 to 9 that give evenly spaced beats, because that's checked each time one is made (puzzle.stet, roll.stet). No more pauses can be changed than that roll needs, and from any position a hint is an allowed change that gets one pause closer to it (tuning.stet). | That the seven centipedes pass that check, that the search for a wild one ends, and that every other even roll wins too. |
+| Each foot strikes a whole number of ticks after the last foot that it waits for. | The original, every take and the tuned fill keep this rule, and a hold lengthens its own foot's pause and no other (timing.stet, holds.stet, puzzle.stet, game.stet). | That the score shows those times. |
+| The changed fill is heard beside the original. | Played alone, together or in turn, each foot has one note, on its own tick and in its fill's ear. In turn, the second fill starts after a rest (music.stet). | Which fill the page passes as the original, the tempo, the finale, and the way from notes to sound. |
+| Waiting never forms a loop. | A chain of links always runs from head to tail (answer.stet). | That a single link does is part of its type, and is checked at run time wherever it isn't proved. |
+| One or two feet are held at a time. | Every take holds at most two of this centipede's feet, for no more ticks in all than its fill lasts. That goes for the player's takes, the ones that the centipede adds and the ones in a save. A take can be set up again exactly (holds.stet, puzzle.stet, game.stet). | That the snails have this centipede's limit and sit on its feet is checked at every Listen, and the proof relies on that. How a slider shares out the ticks, and that a repeated take is recognized, are tested. |
+| Links that can never affect the timing aren't required. | A drawing is accepted just when it joins the same feet, directly or through others (answer.stet, game.stet). An accepted drawing gives what the page plays, whichever feet are held. A refused one differs from it, in the original or in a take that the player may try (fairness.stet). A link counts as idle just when an answer can do without it (dotted.stet). | That the idle links are the ones that are drawn dotted. |
+| The evidence is honest. | The take that a check names does object to the drawing, and no take objects to a right drawing. A check adds a take and costs a star only if the drawing is wrong and fitted every earlier take (evidence.stet, fairness.stet, game.stet). | The foot and the numbers that an objection gives, and that the page replays the named take. |
+| The even roll can always be reached. | After a right drawing, every even roll wins and nothing else does (roll.stet, game.stet). Until it's won, a change is allowed just when the pause is from 1 to 9 and no more pauses are changed than the puzzle's cure needs, and it leaves the other pauses alone. From any such position there's a hint, which is an allowed change, and taking hints ends on an even roll (tuning.stet, game.stet). | That a puzzle's cure is even is checked each time one is made. A test makes all seven and all 9,999, so each passes that check and each search ends. |
+| Stars are earned. | A finished game has a star just when it's within the par that it's given, had no wrong guess, or had no hint (game.stet). Recording a game never lowers its centipede's best stars, or touches another's save (progress.stet). | Each centipede's par, and that its links can be known within par. That's tested for the seven, and for a sample of the wild ones. |
+| A save brings back the same game. | Even a forged save gives a game that keeps the rules above, and restoring one forgives no guess or hint that it records (game.stet). | That a game comes back exactly, after generated moves and in two tabs. A save names its puzzle only by name or number, so a test pins every puzzle. |
 
-The proofs are about calls that return. Nothing is proved about the views, the gestures, saving, the stars or the sound. Page tests read back the score, the notebook, the threads and the notes that are played.
+The proofs are about calls that return, so they don't rule out a panic. `stet prove` says that it assumes `held_pauses`, `Puzzle.play`, `Game.heard` and `Game.objections_from` return, since claims call them.
+
+Nothing is proved about the views, the gestures, the browser's storage, the synthesizer, or session.stet and player.stet, which pass the rules their values. Page tests read back the score, the notebook, the threads, the captions and the notes that are played. test/sound.py records the built page in Chromium, and checks when each beat sounds and in which ear. No test judges the drums' tone.
 
 ## Where the brief was silent
 
@@ -38,6 +45,6 @@ The proofs are about calls that return. Nothing is proved about the views, the g
 
 ## The code
 
-It's all in site/src. The rules have no vars or views: they're the files named above, with evidence, levels, wild, progress, music and synth. The state is in session, pen, player and speaker, and the views start at app.
+It's all in site/src. The rules have no vars or views: they're the files named above, with levels, wild and synth. The state is in session, pen, player and speaker, and the views start at app.
 
 It uses Stet's look, icons, tabs, dialog, tooltips and shortcuts. It leaves out extra/data_table, since the score is a timeline and the notebook is a list of buttons. It leaves out toasts, since a verdict has to stay on the screen while you think about it.
