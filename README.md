@@ -21,13 +21,13 @@ It's written in Stet, whose pages are experimental. It has only been tried in Ch
 | Rule | What's proved | What's only tested, or checked as it runs |
 |-|-|-|
 | Each foot strikes a whole number of ticks after the last foot that it waits for. | The original, every take and the tuned fill keep this rule, and a hold lengthens its own foot's pause and no other (timing.stet, holds.stet, puzzle.stet, game.stet). | That the score shows those times. |
-| The changed fill is heard beside the original. | Played alone, together or in turn, each foot has one note, on its own tick and in its fill's ear. In turn, the second fill starts after a rest (music.stet). | Which fill the page passes as the original, the tempo, the finale, and the way from notes to sound. |
+| The changed fill is heard beside the original. | Played alone, together or in turn, each foot has one note in each fill, on its own tick and in its fill's ear. In turn, the second fill starts after a rest (music.stet). | Which fill the page passes as the original, the tempo, the finale, and the way from notes to sound. |
 | Waiting never forms a loop. | A chain of links always runs from head to tail (answer.stet). | That a single link does is part of its type, and is checked at run time wherever it isn't proved. |
-| One or two feet are held at a time. | Every take holds at most two of this centipede's feet, for no more ticks in all than its fill lasts. That goes for the player's takes, the ones that the centipede adds and the ones in a save. A take can be set up again exactly (holds.stet, puzzle.stet, game.stet). | That the snails have this centipede's limit and sit on its feet is checked at every Listen, and the proof relies on that. How a slider shares out the ticks, and that a repeated take is recognized, are tested. |
+| One or two feet are held at a time. | Every take holds at most two of this centipede's feet, for no more ticks in all than its fill lasts (or 2, if that's more). That goes for the player's takes, the ones that the centipede adds and the ones in a save. A take can be set up again exactly (holds.stet, puzzle.stet, game.stet). | That the snails have this centipede's limit and sit on its feet is checked at every Listen, and the proof relies on that. How a slider shares out the ticks, and that a repeated take is recognized, are tested. |
 | Links that can never affect the timing aren't required. | A drawing is accepted just when it joins the same feet, directly or through others (answer.stet, game.stet). An accepted drawing gives what the page plays, whichever feet are held. A refused one differs from it, in the original or in a take that the player may try (fairness.stet). A link counts as idle just when an answer can do without it (dotted.stet). | That the idle links are the ones that are drawn dotted. |
 | The evidence is honest. | The take that a check names does object to the drawing, and no take objects to a right drawing. A check adds a take and costs a star only if the drawing is wrong and fitted every earlier take (evidence.stet, fairness.stet, game.stet). | The foot and the numbers that an objection gives, and that the page replays the named take. |
 | The even roll can always be reached. | After a right drawing, every even roll wins and nothing else does (roll.stet, game.stet). Until it's won, a change is allowed just when the pause is from 1 to 9 and no more pauses are changed than the puzzle's cure needs, and it leaves the other pauses alone. From any such position there's a hint, which is an allowed change, and taking hints ends on an even roll (tuning.stet, game.stet). | That a puzzle's cure is even is checked each time one is made. A test makes all seven and all 9,999, so each passes that check and each search ends. |
-| Stars are earned. | A finished game has a star just when it's within the par that it's given, had no wrong guess, or had no hint (game.stet). Recording a game never lowers its centipede's best stars, or touches another's save (progress.stet). | Each centipede's par, and that its links can be known within par. That's tested for the seven, and for a sample of the wild ones. |
+| Stars are earned. | A finished game has a star just when it's within the par that it's given, had no wrong guess, or had no hint (game.stet). Recording a game never lowers its centipede's best stars, or touches another's save (progress.stet). | Looking up the best stars, each centipede's par, and that its links can be known within par. The last is tested for the seven, and for a sample of the wild ones. |
 | A save brings back the same game. | Even a forged save gives a game that keeps the rules above, and restoring one forgives no guess or hint that it records (game.stet). | That a game comes back exactly, after generated moves and in two tabs. A save names its puzzle only by name or number, so a test pins every puzzle. |
 
 The proofs are about calls that return, so they don't rule out a panic. `stet prove` says that it assumes `held_pauses`, `Puzzle.play`, `Game.heard` and `Game.objections_from` return, since claims call them.
