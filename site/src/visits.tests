@@ -92,6 +92,17 @@ test "a move on another centipede in another tab leaves this tab's snails alone"
   expect one.count(css(".snail")) == 1 and one.is_visible("1 take · par 3")
 }
 
+test "a tab that missed another's save doesn't save its old game over it" {
+  (tab, other) = (open_tab("/"), open_tab("/", browser: "other"))
+  draw(other, "AB AC")
+  click_all(other, ["Hold C", "Listen"])
+  tab.store(:local, "progress", other.stored(:local, "progress"), is_heard: false)
+  draw(tab, "BD")
+  tab.reload()
+  expect tab.texts(css(".drawn")) == ["B waits for A", "C waits for A"]
+  expect tab.is_visible("1 take · par 3")
+}
+
 test "a wild centipede is called up by its number" {
   tab = open_tab("/")
   tab.click("Wild")
