@@ -1,6 +1,9 @@
 import test_tabs { BrowserTab, css }
+import ./game { Game }
+import ./holds { Holds }
 import ./music { Ear, Note }
 import ./speaker { Speaker }
+import ./timing { link_between }
 
 pub data SilentSpeaker {}
 
@@ -42,3 +45,41 @@ pub fn draw(tab: BrowserTab, pairs: Str) {
 }
 
 pub fn caption(tab: BrowserTab) -> Text { tab.texts(css(".caption")).join("") }
+
+pub type Move =
+  | listen(holds: List<(u8, u8)>)
+  | toggle(one: u8, other: u8)
+  | check
+  | solve
+  | set_pause(foot: u8, pause: u8)
+  | hint
+  | reset
+  | start_over
+
+pub fn make_move(edit game: Game, move: Move) {
+  feet = game.puzzle.feet()
+  match move {
+    :listen(wanted) => {
+      var holds = Holds(game.puzzle.patience)
+      for (foot, ticks) in wanted {
+        holds.toggle(foot % feet)
+        holds.set_ticks(foot % feet, ticks % 24)
+      }
+
+      game.listen(holds)
+    }
+    :toggle(one, other) => game.toggle_link(link_between(one % feet, other % feet) else return)
+    :check => _ = game.check()
+    :solve => {
+      for link in game.drawing + game.puzzle.links { game.toggle_link(link) }
+      _ = game.check()
+    }
+    :set_pause(foot, pause) => game.set_pause(foot % feet, pause % 11)
+    :hint => _ = game.follow_hint()
+    :reset => game.reset_pauses()
+    :start_over => game = Game(game.puzzle)
+  }
+}
+
+// Each move comes with a choice between two centipedes.
+pub type Moves = List<(Bool, Move)> where it.size <= 30

@@ -1,7 +1,7 @@
 import json
-import ./holds { Hold, Holds }
+import ./helpers { Moves, make_move }
+import ./holds { Hold }
 import ./notation { links_of }
-import ./timing { link_between }
 
 test "a forged save can't skip the drawing or break the allowance" {
   puzzle = Level.band(:pip).puzzle()
@@ -19,43 +19,6 @@ test "a forged save can't skip the drawing or break the allowance" {
   mapped = Game.restored(puzzle, SavedGame { ..forged, drawing: puzzle.links })
   expect mapped.tuning.pauses == [1, 2, 5, 2]
 }
-
-type Move =
-  | listen(holds: List<(u8, u8)>)
-  | toggle(one: u8, other: u8)
-  | check
-  | solve
-  | set_pause(foot: u8, pause: u8)
-  | hint
-  | reset
-  | start_over
-
-fn make_move(edit game: Game, move: Move) {
-  feet = game.puzzle.feet()
-  match move {
-    :listen(wanted) => {
-      var holds = Holds(game.puzzle.patience)
-      for (foot, ticks) in wanted {
-        holds.toggle(foot % feet)
-        holds.set_ticks(foot % feet, ticks % 24)
-      }
-
-      game.listen(holds)
-    }
-    :toggle(one, other) => game.toggle_link(link_between(one % feet, other % feet) else return)
-    :check => _ = game.check()
-    :solve => {
-      for link in game.drawing + game.puzzle.links { game.toggle_link(link) }
-      _ = game.check()
-    }
-    :set_pause(foot, pause) => game.set_pause(foot % feet, pause % 11)
-    :hint => _ = game.follow_hint()
-    :reset => game.reset_pauses()
-    :start_over => game = Game(game.puzzle)
-  }
-}
-
-type Moves = List<(Bool, Move)> where it.size <= 30
 
 test "after any moves on two centipedes, a save brings back both games and their best stars" (
   one: Level,

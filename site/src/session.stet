@@ -17,6 +17,9 @@ pub var holds = Holds(@game.puzzle.patience)
 
 tested claim @holds.patience == @game.puzzle.patience
 
+// The game on the screen is the one that a reload would bring back.
+tested claim @game == @saved.game_at(@level)
+
 // The answers to the last check and the last hint are shown until the player's next move.
 pub var verdict: Verdict? = none
 pub var hinted: Foot? = none

@@ -1,0 +1,79 @@
+// A tab can be behind the save, since the browser may be slow to tell it of another tab's move.
+import json
+import test_tabs { BrowserTab, css, open_blank_tab, role }
+import ./helpers { Moves, SilentSpeaker, draw, make_move }
+import ./levels { Level }
+import ./progress { Progress }
+import ./speaker { Speaker }
+
+with test_tabs, Speaker = SilentSpeaker {}
+
+const pip = Level.band(:pip)
+const mabel = Level.band(:mabel)
+
+fn played(take progress: Progress, moves: Moves) -> Progress {
+  for (is_mabel, move) in moves {
+    level = if is_mabel { mabel } else { pip }
+    var game = progress.game_at(level)
+    make_move(edit game, move)
+    progress.record(level, game)
+  }
+
+  progress
+}
+
+fn opened(progress: Progress, browser: Str) -> BrowserTab {
+  tab = open_blank_tab(browser: browser)
+  tab.store(:local, "progress", json.encode(progress))
+  tab.visit("/")
+  tab
+}
+
+fn saved_in(tab: BrowserTab) -> Progress {
+  json.decode<Progress>(tab.stored(:local, "progress") else panic("nothing is saved"))
+}
+
+type Control = listen | replay | thread | check | lengthen | put_back | hint | start_over
+
+fn operate(tab: BrowserTab, control: Control) {
+  is_mapping = tab.count(css(".take")) > 0
+  match control {
+    :listen => for key in ["b", "l"] { tab.press(key) }
+    :replay => if is_mapping { tab.click(css("li:first-child > .take")) }
+    :thread => if is_mapping { draw(tab, "BD") }
+    :check => click_if_offered(tab, "Check")
+    :lengthen => click_if_offered(tab, "Lengthen A")
+    :put_back => click_if_offered(tab, "Put pauses back")
+    :hint => click_if_offered(tab, "Hint")
+    :start_over => for label in ["Start over", "Clear and start over"] { tab.click(label) }
+  }
+}
+
+fn click_if_offered(tab: BrowserTab, label: Str) {
+  if tab.count(role(:button, label)) == 1 and tab.is_enabled(label) { tab.click(label) }
+}
+
+test "a move counts just when its game is still the saved one, and never undoes a missed save" (
+  seen_moves: Moves,
+  missed_moves: Moves,
+  control: Control,
+) {
+  set_time_limit(120s)
+  seen = played(Progress(), seen_moves)
+  newest = played(seen, missed_moves)
+  behind = opened(seen, "behind")
+  behind.store(:local, "progress", json.encode(newest), is_heard: false)
+  operate(behind, control)
+
+  var expected = copy newest
+  if newest.game_at(pip) == seen.game_at(pip) {
+    up_to_date = opened(newest, "up to date")
+    operate(up_to_date, control)
+    expected = saved_in(up_to_date)
+  }
+
+  for level in [pip, mabel] {
+    expect saved_in(behind).game_at(level) == expected.game_at(level)
+    expect saved_in(behind).best_stars(level) == expected.best_stars(level)
+  }
+}
