@@ -16,7 +16,7 @@ fn played(take progress: Progress, moves: Moves) -> Progress {
     level = if is_mabel { mabel } else { pip }
     var game = progress.game_at(level)
     make_move(edit game, move)
-    progress.record(level, game)
+    expect progress.record(level, progress.game_at(level), game)
   }
 
   progress

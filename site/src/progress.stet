@@ -31,12 +31,19 @@ pub fn Progress.best_stars(self, level: Level) -> Int {
   @entries.first_where(entry => entry.level == level)?.best_stars else 0
 }
 
-pub fn Progress.record(edit self, level: Level, game: Game) {
+// Saves the game that a move led to. Returns false if the move was made in a game that's no longer
+// the saved one, as in a tab that hasn't yet heard of another tab's move.
+pub fn Progress.record(edit self, level: Level, before: Game, after: Game) -> Bool {
+  claim result == ((old self).game_at(level) == before)
+  claim result or identical(self, old self)
+
   // A centipede's best stars are never lost, and playing one leaves the others' saves alone.
   claim @best_stars(level) >= old @best_stars(level)
   claim every entry in old @entries { entry.level == level or @entries.has(entry) }
 
-  best_stars = max(@best_stars(level), game.stars(level.par()).size)
+  if @game_at(level) != before { return false }
+  best_stars = max(@best_stars(level), after.stars(level.par()).size)
   @entries.retain(entry => entry.level != level)
-  @entries.push(Entry { level, game: game.saved(), best_stars })
+  @entries.push(Entry { level, game: after.saved(), best_stars })
+  true
 }

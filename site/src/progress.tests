@@ -31,9 +31,10 @@ test "after any moves on two centipedes, a save brings back both games and their
   var best = [0, 0]
   for (is_other, move) in moves {
     index = if is_other and other != one { 1 } else { 0 }
+    before = copy games[index]
     make_move(edit games[index], move)
     best[index] = max(best[index], games[index].stars(levels[index].par()).size)
-    progress.record(levels[index], games[index])
+    expect progress.record(levels[index], before, games[index])
     progress = json.decode<Progress>(json.encode(progress))
     for checked in 0..if other == one { 1 } else { 2 } {
       expect progress.game_at(levels[checked]) == games[checked]

@@ -45,8 +45,8 @@ pub fn open(chosen: Level) {
 }
 
 pub fn start_over() {
-  begin(Game(@game.puzzle))
-  save()
+  fresh = Game(@game.puzzle)
+  if advance(fresh) { begin(fresh) }
 }
 
 // Another tab may have been playing the same centipede.
@@ -61,9 +61,14 @@ fn begin(next: Game) {
   @holds = Holds(next.puzzle.patience)
 }
 
-fn save() {
-  (played_level, played_game) = (@level, @game)
-  @slot.change(it => it.record(played_level, played_game))
+// Saves the game that a move leads to, and shows it. If another tab has moved first, the slot calls
+// `catch_up` and this returns false. The move is then dropped, since the player chose it without
+// seeing that game.
+fn advance(next: Game) -> Bool {
+  (played_level, shown) = (@level, @game)
+  is_recorded = @slot.change(it => it.record(played_level, shown, next))
+  if is_recorded { @game = next }
+  is_recorded
 }
 
 pub fn toggle_hold(foot: Foot) {
@@ -84,13 +89,15 @@ pub fn replay(number: Size) {
 
 pub fn toggle_link(link: Link) {
   @verdict = none
-  @game.toggle_link(link)
-  save()
+  var next = copy @game
+  next.toggle_link(link)
+  _ = advance(next)
 }
 
 pub fn check() {
-  answer = @game.check()
-  save()
+  var next = copy @game
+  answer = next.check()
+  if not advance(next) { return }
   match answer {
     :right => replay(0)
     :contradicted(number) | :refuted(number) => replay(number)
@@ -101,21 +108,24 @@ pub fn check() {
 
 pub fn nudge_pause(foot: Foot, ticks: Int) {
   interrupt()
-  @game.set_pause(foot, @game.tuning.pauses[foot] + ticks)
-  save()
-  if @phase is :rolling { play() }
+  var next = copy @game
+  next.set_pause(foot, next.tuning.pauses[foot] + ticks)
+  if advance(next) and @phase is :rolling { play() }
 }
 
 pub fn reset_pauses() {
   interrupt()
-  @game.reset_pauses()
-  save()
+  var next = copy @game
+  next.reset_pauses()
+  _ = advance(next)
 }
 
 pub fn follow_hint() {
   interrupt()
-  @hinted = @game.follow_hint()
-  save()
+  var next = copy @game
+  foot = next.follow_hint()
+  if not advance(next) { return }
+  @hinted = foot
   if @phase is :rolling { play() }
 }
 
@@ -131,9 +141,11 @@ pub fn play_or_stop() {
 fn play() {
   match @phase {
     :mapping => {
-      @game.listen(@holds)
-      save()
-      player.compare(@game.puzzle.times, @game.puzzle.play(@holds.held))
+      var next = copy @game
+      next.listen(@holds)
+      if advance(next) {
+        player.compare(@game.puzzle.times, @game.puzzle.play(@holds.held))
+      }
     }
     :tuning => player.audition(@game.puzzle.times, @tuned_times)
     :rolling => player.perform(music.finale(@tuned_times))

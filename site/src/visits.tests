@@ -103,6 +103,17 @@ test "a tab that missed another's save doesn't save its old game over it" {
   expect tab.is_visible("1 take · par 3")
 }
 
+test "a missed save of another centipede doesn't take a move off the screen" {
+  (tab, other) = (open_tab("/"), open_tab("/", browser: "other"))
+  other.click("Otto")
+  draw(other, "EF")
+  tab.store(:local, "progress", other.stored(:local, "progress"), is_heard: false)
+  draw(tab, "BD")
+  expect tab.texts(css(".drawn")) == ["D waits for B"]
+  tab.click("Otto")
+  expect tab.texts(css(".drawn")) == ["F waits for E"]
+}
+
 test "a wild centipede is called up by its number" {
   tab = open_tab("/")
   tab.click("Wild")
