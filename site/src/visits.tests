@@ -114,6 +114,15 @@ test "a missed save of another centipede doesn't take a move off the screen" {
   expect tab.texts(css(".drawn")) == ["F waits for E"]
 }
 
+test "a letter that was tapped isn't left ringed once another tab has finished the drawing" {
+  (one, other) = (open_tab("/"), open_tab("/"))
+  draw(other, "AB AC CD")
+  one.click("Thread A")
+  expect one.count(css(".picked")) == 1
+  other.click("Check")
+  expect one.is_visible("Even it out") and one.count(css(".picked")) == 0
+}
+
 test "a wild centipede is called up by its number" {
   tab = open_tab("/")
   tab.click("Wild")
