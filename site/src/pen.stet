@@ -9,6 +9,9 @@ pub data Drag { pointer: Int, from: Foot, to: Point? = none }
 pub var picked: Foot? = none
 pub var drag: Drag? = none
 
+// A thread can be half drawn only while there's a drawing to add it to.
+tested claim session.phase is :mapping or (@picked is none and @drag is none)
+
 pub fn pick(foot: Foot) {
   if @picked is some(first) { join(first, foot) } else { @picked = foot }
 }

@@ -123,6 +123,21 @@ test "a letter that was tapped isn't left ringed once another tab has finished t
   expect one.is_visible("Even it out") and one.count(css(".picked")) == 0
 }
 
+type Replacement = other_centipede | start_over | other_tab_starts_over
+
+test "a half-drawn thread never carries over into another game" {
+  (one, other) = (open_tab("/"), open_tab("/"))
+  draw(one, "AB C")
+  expect one.count(css(".picked")) == 1
+  match each(Replacement.all) {
+    :other_centipede => one.click("Mabel")
+    :start_over => click_all(one, ["Start over", "Clear and start over"])
+    :other_tab_starts_over => click_all(other, ["Start over", "Clear and start over"])
+  }
+
+  expect one.count(css(".picked")) == 0
+}
+
 test "a wild centipede is called up by its number" {
   tab = open_tab("/")
   tab.click("Wild")
