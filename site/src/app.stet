@@ -9,7 +9,6 @@ import ./help { Help }
 import ./keys
 import ./lineup { Lineup, WildPicker }
 import ./notebook { Notebook }
-import ./pen
 import ./player
 import ./score { Score }
 import ./session
@@ -59,7 +58,6 @@ view ToolButton(label: Str, children: view(), ...button) {
 }
 
 fn ask_to_start_over() {
-  pen.cancel()
   question = "Start {session.level.title()} over?"
   detail = "This clears its takes, threads and pauses. You keep your best stars."
   if await dialog.confirm(question, detail: detail, accept: "Clear and start over") {

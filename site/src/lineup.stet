@@ -2,7 +2,6 @@
 import icons { Icon }
 import widgets/tabs
 import ./levels { Drummer, Level, WildNumber }
-import ./pen
 import ./session
 
 pub view Lineup() {
@@ -67,7 +66,6 @@ fn next_level() -> Level {
 fn random_wild() -> Level { :wild(1 + Random.below(9999)) }
 
 fn choose(level: Level) {
-  pen.cancel()
   session.open(level)
   Window.scroll_into_view("stage")
 }

@@ -4,6 +4,7 @@ import ./game { Game, Verdict }
 import ./holds { Holds }
 import ./levels { Level }
 import ./music
+import ./pen
 import ./player
 import ./progress { Progress }
 import ./timing { Foot, Link }
@@ -57,6 +58,7 @@ fn catch_up() {
 
 fn begin(next: Game) {
   interrupt()
+  pen.cancel()
   @game = next
   @holds = Holds(next.puzzle.patience)
 }
