@@ -119,3 +119,13 @@ test "the verdict is about the take that's replayed, and goes with the next move
   tab.click("Hold A")
   expect caption(tab).ends_with("Join their letters with a thread.")
 }
+
+test "a second finger that lands on a letter doesn't take the thread from the first" {
+  tab = open_tab("/")
+  tab.finger_down("Thread A", 30.0, 30.0)
+  tab.finger_move("Thread C", 30.0, 30.0)
+  tab.finger_down("Thread D", 30.0, 30.0, finger: 2)
+  tab.finger_up(finger: 2)
+  tab.finger_up()
+  expect tab.texts(css(".drawn")) == ["C waits for A"] and tab.count(css(".picked")) == 0
+}
