@@ -95,14 +95,16 @@ test "a refuting take moves the slider all the way, even after two feet were hel
   expect tab.value("Ticks to hold C") == "9" and tab.count(css(".snail")) == 1
 }
 
-test "a second finger neither moves a thread nor ends it" {
+test "a second finger neither moves a thread nor ends it, wherever it lands" {
+  set_time_limit(120s)
   tab = open_tab("/")
   tab.finger_down("Thread A", 30.0, 30.0)
   tab.finger_move("Thread C", 30.0, 30.0)
-  tab.finger_down(css(".picture"), 5.0, 5.0, finger: 2)
-  tab.finger_move("Thread D", 30.0, 30.0, finger: 2)
+  landing = each(css(".picture"), "Thread A", "Thread B", "Hold B", css(".caption"))
+  tab.finger_down(landing, 5.0, 5.0, finger: 2)
+  if each(true, false) { tab.finger_move("Thread D", 30.0, 30.0, finger: 2) }
   tab.finger_up(finger: 2)
-  expect tab.count(css(".loose")) == 1 and tab.count(css(".drawn")) == 0
+  expect tab.count(css(".loose")) == 1 and tab.count(css(".drawn, .picked")) == 0
   tab.finger_up()
   expect tab.texts(css(".drawn")) == ["C waits for A"]
 }
@@ -128,4 +130,15 @@ test "a second finger that lands on a letter doesn't take the thread from the fi
   tab.finger_up(finger: 2)
   tab.finger_up()
   expect tab.texts(css(".drawn")) == ["C waits for A"] and tab.count(css(".picked")) == 0
+}
+
+test "a touch that the browser takes for scrolling leaves a tapped letter alone" {
+  tab = open_tab("/")
+  tab.resize(360, 500)
+  tab.tap("Thread A")
+  tab.finger_down("Hold C", 10.0, 30.0)
+  tab.finger_move("Hold C", 10.0, -30.0)
+  tab.finger_up()
+  tab.tap("Thread B")
+  expect tab.texts(css(".drawn")) == ["B waits for A"]
 }
