@@ -16,7 +16,11 @@ pub fn pick(foot: Foot) {
   if @picked is some(first) { join(first, foot) } else { @picked = foot }
 }
 
-pub fn press(pointer: Int, foot: Foot) { @drag = Drag { pointer, from: foot } }
+// A drag belongs to the pointer that began it, and others are ignored until it ends.
+pub fn press(pointer: Int, foot: Foot) {
+  if @drag is some(drag) and drag.pointer != pointer { return }
+  @drag = Drag { pointer, from: foot }
+}
 
 pub fn move(pointer: Int, point: Point) {
   if edit @drag is some(drag) and drag.pointer == pointer {
@@ -30,6 +34,11 @@ pub fn release(pointer: Int) {
   @drag = none
   point = ended.to else return pick(ended.from)
   if segment_at(point, session.feet) is some(foot) { join(ended.from, foot) } else { cancel() }
+}
+
+// The browser has taken this pointer away, as it does to scroll.
+pub fn lose(pointer: Int) {
+  if @drag?.pointer == pointer { cancel() }
 }
 
 pub fn cancel() { (@picked, @drag) = (none, none) }

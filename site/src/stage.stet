@@ -21,7 +21,7 @@ pub view Stage() {
       style.--aspect={@width / stage_height}
       on.pointermove={if pen.drag is not none { pen.move(event.id, point_of(event)) }}
       on.pointerup={pen.release(event.id)}
-      on.pointercancel={pen.cancel()}
+      on.pointercancel={pen.lose(event.id)}
     >
       <svg
         viewBox="0 0 {@width} {stage_height}"
