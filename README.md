@@ -16,6 +16,12 @@ There are seven centipedes to learn from, and 9,999 wild ones that are called up
 
 It's written in Stet, whose pages are experimental. It has only been tried in Chromium.
 
+## Questions for the owner
+
+- **Should stars be earned by playing again from memory?** Start over keeps the puzzle and forgets its takes, guesses and hints, so anyone who has seen the answer can get three stars. The alternative is to count only the first finish.
+- **Should the page say when a save can't be read?** It now starts every centipede afresh without a word, even if only one's entry is damaged. The old text is kept in the browser under `progress.unread`. The alternative is to warn, and keep the entries that can be read.
+- **Do the drums sound good?** Their timing and loudness have been measured, but nobody has listened to them.
+
 ## The rules that it keeps
 
 | Rule | What's proved | What's only tested, or checked as it runs |
@@ -28,9 +34,10 @@ It's written in Stet, whose pages are experimental. It has only been tried in Ch
 | The evidence is honest. | The take that a check names does object to the drawing, and no take objects to a right drawing. A check adds a take and costs a star only if the drawing is wrong and fitted every earlier take (evidence.stet, fairness.stet, game.stet). | The foot and the numbers that an objection gives, and that the page replays the named take. |
 | The even roll can always be reached. | After a right drawing, every even roll wins and nothing else does (roll.stet, game.stet). Until it's won, a change is allowed just when the pause is from 1 to 9 and no more pauses are changed than the puzzle's cure needs, and it leaves the other pauses alone. From any such position there's a hint, which is an allowed change, and taking hints ends on an even roll (tuning.stet, game.stet). | That a puzzle's cure is even is checked each time one is made. A test makes all seven and all 9,999, so each passes that check and each search ends. |
 | Stars are earned. | A finished game has a star just when it's within the par that it's given, had no wrong guess, or had no hint (game.stet). Recording a game never lowers its centipede's best stars, or touches another's save (progress.stet). | Looking up the best stars, each centipede's par, and that its links can be known within par. The last is tested for the seven, and for a sample of the wild ones. |
-| A save brings back the same game. | Even a forged save gives a game that keeps the rules above, and restoring one forgives no guess or hint that it records (game.stet). | That a game comes back exactly, after generated moves and in two tabs. A save names its puzzle only by name or number, so a test pins every puzzle. |
+| A save brings back the same game. | Even a forged save can't break the limits on takes and pauses, or get past a wrong drawing. Restoring a save forgives no guess or hint that it records (game.stet), though someone who edits theirs can give themselves stars. | That a game comes back exactly, after generated moves and in two tabs. A save names its puzzle only by name or number, so a test pins every puzzle. |
+| One tab doesn't undo another's work. | A move is accepted just when it was made in the game that's saved, and otherwise the save is left alone (progress.stet). | Looking up the saved game, that every move is saved this way, and that the screen then shows the saved game. A browser can still lose one of two saves that are made within a few milliseconds. |
 
-The proofs are about calls that return, so they don't rule out a panic. `stet prove` says that it assumes `held_pauses`, `Puzzle.play`, `Game.heard` and `Game.objections_from` return, since claims call them.
+The proofs are about calls that return, so they don't rule out a panic. `stet prove` says that it assumes `held_pauses`, `Puzzle.play`, `Game.heard`, `Game.objections_from` and `Progress.game_at` return, since claims call them.
 
 Nothing is proved about the views, the gestures, the browser's storage, the synthesizer, or session.stet and player.stet, which pass the rules their values. Page tests read back the score, the notebook, the threads, the captions and the notes that are played. test/sound.py records the built page in Chromium, and checks when each beat sounds and in which ear. No test judges the drums' tone.
 
@@ -42,6 +49,8 @@ Nothing is proved about the views, the gestures, the browser's storage, the synt
 - An even roll has one foot on each beat and equal gaps, in any order and at any speed. The gold lines mark one such roll.
 - There's a star for staying within par, one for no wrong guesses and one for no hints. Replaying a take is free, and so is checking a drawing that the notebook already contradicts. A take that the centipede adds counts toward par.
 - Progress is saved, but the sound switches and the snails' places aren't.
+- A tab follows another tab's moves on the same centipede, and drops its own snails and half-drawn thread when it does. A move made before it has caught up is dropped too.
+- A drag belongs to the finger that began it, and other fingers can't end it.
 
 ## The code
 
