@@ -4,6 +4,7 @@ import widgets/tabs
 import widgets/tooltips
 import ./applause { Applause }
 import ./caption { Caption }
+import ./dice { Dice, FairDice }
 import ./drawing_panel { DrawingPanel }
 import ./help { Help }
 import ./keys
@@ -18,7 +19,7 @@ import ./stage { Stage }
 import ./transport { Transport }
 import ./tuning_panel { TuningPanel }
 
-with Speaker = WebSpeaker {}
+with Speaker = WebSpeaker {}, Dice = FairDice {}
 
 view Page() {
   <main class="dark" on.keydown={keys.press(event)}>

@@ -1,6 +1,7 @@
 // Choosing a centipede.
 import icons { Icon }
 import widgets/tabs
+import ./dice { Dice }
 import ./levels { Drummer, Level, WildNumber }
 import ./session
 
@@ -63,7 +64,7 @@ fn next_level() -> Level {
   random_wild()
 }
 
-fn random_wild() -> Level { :wild(1 + Random.below(9999)) }
+fn random_wild() -> Level { :wild(1 + Dice.below(9999)) }
 
 fn choose(level: Level) {
   session.open(level)
