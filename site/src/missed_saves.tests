@@ -1,7 +1,7 @@
 // A tab can be behind the save, since the browser may be slow to tell it of another tab's move.
 import json
 import test_tabs { BrowserTab, css, open_blank_tab, role }
-import ./helpers { Moves, SilentSpeaker, draw, make_move }
+import ./helpers { Move, Moves, SilentSpeaker, caption, draw, make_move, sounding }
 import ./levels { Level }
 import ./progress { Progress }
 import ./speaker { Speaker }
@@ -76,4 +76,38 @@ test "a move counts just when its game is still the saved one, and never undoes 
     expect saved_in(behind).game_at(level) == expected.game_at(level)
     expect saved_in(behind).best_stars(level) == expected.best_stars(level)
   }
+}
+
+test "a hint that's dropped isn't announced, and isn't charged" {
+  var seen = played(Progress(), [(true, :solve)])
+  seen.visit(mabel)
+  (behind, other) = (opened(seen, "behind"), opened(seen, "other"))
+  expect behind.texts(css(".stepper b")) == ["2", "1", "6", "2", "2"]
+  other.click("Lengthen A")
+  behind.store(:local, "progress", other.stored(:local, "progress"), is_heard: false)
+  behind.click("Hint")
+  expect behind.texts(css(".stepper b")) == ["3", "1", "6", "2", "2"]
+  expect caption(behind) == "When a foot moves, the feet that wait for it may move too."
+  expect not saved_in(behind).game_at(mabel).was_hinted
+}
+
+fn expect_dropped_silently(seen_moves: [Move], missed_moves: [Move], control: Control) {
+  seen = played(Progress(), seen_moves.map(move => (false, move)))
+  newest = played(seen, missed_moves.map(move => (false, move)))
+  behind = opened(seen, "behind")
+  behind.store(:local, "progress", json.encode(newest), is_heard: false)
+  operate(behind, control)
+  expect sounding().is_empty()
+  expect behind.screen() == opened(newest, "up to date").screen()
+}
+
+test "a move that's dropped during the drawing shows and plays nothing of itself" {
+  control = each(Control.listen, :replay, :thread, :check, :start_over)
+  expect_dropped_silently([:toggle(0, 1)], [each(Move.toggle(2, 3), :solve)], control)
+}
+
+test "a move that's dropped during the tuning shows and plays nothing of itself" {
+  control = each(Control.lengthen, :put_back, :hint, :start_over)
+  missed: List<Move> = if each(true, false) { [:set_pause(0, 4)] } else { [:hint, :hint] }
+  expect_dropped_silently([:solve, :set_pause(0, 3)], missed, control)
 }
