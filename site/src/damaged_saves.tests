@@ -1,0 +1,108 @@
+import test_tabs { BrowserTab, css, open_blank_tab, open_tab }
+import ./helpers { SilentSpeaker, draw }
+import ./speaker { Speaker }
+
+with test_tabs, Speaker = SilentSpeaker {}
+
+// The save of a player who has three stars on Pip, a thread on Otto and a take on Mabel.
+fn sound_save() -> Text {
+  tab = open_tab("/", browser: "sound")
+  draw(tab, "AB AC CD")
+  for label in ["Check", "Shorten C", "Otto"] { tab.click(label) }
+  draw(tab, "EF")
+  for label in ["Mabel", "Hold B"] { tab.click(label) }
+  tab.type("Ticks to hold B", "4")
+  tab.click("Listen")
+  tab.stored(:local, "progress") else panic("nothing is saved")
+}
+
+fn swapped(text: Str, sound: Str, damaged: Str) -> Text {
+  expect text.contains(sound)
+  text.replace(sound, damaged)
+}
+
+fn with_ottos_thread_reversed(save: Str) -> Text {
+  swapped(save, `"leader":4,"follower":5`, `"leader":5,"follower":4`)
+}
+
+fn opened(save: Str) -> BrowserTab {
+  tab = open_blank_tab()
+  tab.store(:local, "progress", save)
+  tab.visit("/")
+  tab
+}
+
+fn open_name(tab: BrowserTab) -> Text {
+  tab.texts(css(".lineup [aria-selected=true] span:first-child")).join("")
+}
+
+fn visit(tab: BrowserTab, name: Str) { tab.click(css(".lineup [role=tab]", showing: name)) }
+
+fn threads(tab: BrowserTab) -> List<Text> { tab.texts(css(".drawn")) }
+
+// The lineup's entries for the centipedes that have a star.
+fn starred(tab: BrowserTab) -> List<Text> {
+  tab.texts(css(".lineup [role=tab]")).filter(label => label.contains("★"))
+}
+
+fn expect_only_otto_lost(tab: BrowserTab) {
+  expect open_name(tab) == "Mabel" and tab.is_visible("1 take · par 4")
+  expect starred(tab) == ["Pip ★★★"]
+  visit(tab, "Pip")
+  expect tab.is_visible("An even roll!")
+  visit(tab, "Otto")
+  expect threads(tab).is_empty()
+  visit(tab, "Mabel")
+}
+
+test "a damaged thread costs only its own centipede's game" {
+  damaged = with_ottos_thread_reversed(sound_save())
+  tab = opened(damaged)
+  expect_only_otto_lost(tab)
+  tab.reload()
+  expect_only_otto_lost(tab)
+  expect tab.stored(:local, "progress.unread") == damaged
+}
+
+test "a centipede whose game is damaged keeps its stars" {
+  tab = opened(swapped(sound_save(), `"pauses":[2,2,4,2]`, `"pauses":"x"`))
+  visit(tab, "Pip")
+  expect threads(tab).is_empty() and tab.is_visible("0 takes · par 3")
+  expect starred(tab) == ["Pip ★★★"]
+  visit(tab, "Otto")
+  expect threads(tab) == ["F waits for E"]
+  visit(tab, "Mabel")
+  expect tab.is_visible("1 take · par 4")
+}
+
+test "an unknown centipede costs only its own game, and Pip opens in place of an unknown one" {
+  renamed = swapped(sound_save(), `"otto"`, `"otis"`)
+  tab = opened(swapped(renamed, `{"band":"mabel"},"last_wild"`, `{"wild":0},"last_wild"`))
+  expect open_name(tab) == "Pip" and tab.is_visible("An even roll!")
+  expect starred(tab) == ["Pip ★★★"]
+  visit(tab, "Mabel")
+  expect tab.is_visible("1 take · par 4")
+}
+
+test "a save that's cut short starts everything afresh" {
+  save = sound_save()
+  cut = save.first_bytes(save.size - 20)
+  tab = opened(cut)
+  expect open_name(tab) == "Pip" and tab.is_visible("0 takes · par 3")
+  expect threads(tab).is_empty() and starred(tab).is_empty()
+  draw(tab, "AB")
+  tab.reload()
+  expect threads(tab) == ["B waits for A"] and tab.stored(:local, "progress.unread") == cut
+}
+
+test "damage that's done while the page is open costs no more" {
+  save = sound_save()
+  tab = opened(save)
+  damaged = with_ottos_thread_reversed(save)
+  tab.store(:local, "progress", damaged, is_heard: each(true, false))
+  draw(tab, "AB")
+  tab.reload()
+  expect threads(tab) == ["B waits for A"]
+  expect_only_otto_lost(tab)
+  expect tab.stored(:local, "progress.unread") == damaged
+}
