@@ -1,0 +1,115 @@
+// Damages any parts of a save, in any of several ways, and checks what the page keeps.
+import json
+import test_tabs { BrowserTab, css, open_blank_tab }
+import ./game { Game }
+import ./helpers { Move, SilentSpeaker, draw, make_move }
+import ./levels { Level }
+import ./progress { Progress }
+import ./speaker { Speaker }
+
+with test_tabs, Speaker = SilentSpeaker {}
+
+type Fault = missing | repeated | null | text | fraction | wrong_object | too_deep
+
+// Writes one member of an object, which may take no place or two.
+fn member(name: Str, sound: Str, fault: Fault?) -> List<Text> {
+  values: List<Text> = match fault {
+    none => [sound]
+    some(:missing) => []
+    some(:repeated) => [sound, sound]
+    some(:null) => ["null"]
+    some(:text) => [`"x"`]
+    some(:fraction) => ["1.5"]
+    some(:wrong_object) => [`{"wild":0}`]
+    some(:too_deep) => ["[".repeat(200) + "]".repeat(200)]
+  }
+
+  values.map(value => "\"{name}\":{value}")
+}
+
+fn object(members: [Text]) -> Text { "\{" + members.join(",") + "}" }
+
+data Played { level: Level, game: Game, stars_now: Int, best_stars: Int }
+
+fn played(level: Level, moves: [Move], stars_now: Int, best_stars: Int) -> Played {
+  var game = Game(level.puzzle())
+  for move in moves { make_move(edit game, move) }
+  Played { level, game, stars_now, best_stars }
+}
+
+fn centipedes() -> List<Played> {
+  [
+    played(:band(:pip), [:solve, :hint], 2, 3),
+    played(:wild(43), [:listen([(1, 4)]), :toggle(4, 5)], 0, 1),
+    played(:band(:otto), [:solve, :set_pause(0, 3)], 0, 0),
+  ]
+}
+
+data EntryFaults { level: Fault? = none, game: Fault? = none, stars: Fault? = none }
+data Faults { level: Fault? = none, last_wild: Fault? = none, entries: [EntryFaults; 3] }
+
+fn save_with(faults: Faults) -> Text {
+  var entries = List<Text>()
+  for index, centipede in centipedes() {
+    entry = faults.entries[index]
+    entries.push(
+      object(
+        member("level", json.encode(centipede.level), entry.level)
+          + member("game", json.encode(centipede.game.saved()), entry.game)
+          + member("best_stars", "{centipede.best_stars}", entry.stars)
+      )
+    )
+  }
+
+  object(
+    member("level", `{"band":"juno"}`, faults.level)
+      + member("last_wild", "43", faults.last_wild)
+      + member("entries", "[{entries.join(",")}]", none)
+  )
+}
+
+type Meeting = on_opening | when_told | on_a_move | on_a_visit
+
+fn meet(damaged: Str, meeting: Meeting) -> BrowserTab {
+  tab = open_blank_tab()
+  sound = save_with(Faults { entries: [EntryFaults {}; 3] })
+  tab.store(:local, "progress", if meeting is :on_opening { damaged } else { sound })
+  tab.visit("/")
+  if meeting is not :on_opening {
+    tab.store(:local, "progress", damaged, is_heard: meeting is :when_told)
+  }
+
+  if meeting is :on_a_move { draw(tab, "AB") }
+  if meeting is :on_a_visit { tab.click("Zelda") }
+  tab
+}
+
+test "whatever is damaged, and however the page meets it, every other part is kept" (
+  faults: Faults,
+  meeting: Meeting,
+) {
+  set_time_limit(120s)
+  damaged = save_with(faults)
+  tab = meet(damaged, meeting)
+  if meeting is :on_opening {
+    open_name = tab.texts(css(".lineup [aria-selected=true] span:first-child"))
+    expect open_name == [if faults.level is none { "Juno" } else { "Pip" }]
+  }
+
+  tab.click("Basil")
+  kept = json.decode<Progress>(tab.stored(:local, "progress") else panic("nothing is saved"))
+  expect kept.game_at(:band(:juno)).drawing.size == if meeting is :on_a_move { 1 } else { 0 }
+  for index, centipede in centipedes() {
+    entry = faults.entries[index]
+    has_game = entry.level is none and entry.game is none
+    has_stars = entry.level is none and entry.stars is none
+    expect kept.game_at(centipede.level)
+      == if has_game { centipede.game } else { Game(centipede.level.puzzle()) }
+    expect kept.best_stars(centipede.level)
+      == if has_stars { centipede.best_stars } else if has_game { centipede.stars_now } else { 0 }
+  }
+
+  expect kept.last_wild == if faults.last_wild is none { 43 } else { 1 }
+  is_readable = json.try_decode<Progress>(damaged) is not none
+  expect tab.stored(:local, "progress.unread") == if is_readable { none } else { some(damaged) }
+}
