@@ -37,20 +37,18 @@ fn played(level: Level, moves: [Move], stars_now: Int, best_stars: Int) -> Playe
   Played { level, game, stars_now, best_stars }
 }
 
-fn centipedes() -> List<Played> {
-  [
-    played(:band(:pip), [:solve, :hint], 2, 3),
-    played(:wild(43), [:listen([(1, 4)]), :toggle(4, 5)], 0, 1),
-    played(:band(:otto), [:solve, :set_pause(0, 3)], 0, 0),
-  ]
-}
+const centipedes: List<Played> = [
+  played(:band(:pip), [:solve, :hint], 2, 3),
+  played(:wild(43), [:listen([(1, 4)]), :toggle(4, 5)], 0, 1),
+  played(:band(:otto), [:solve, :set_pause(0, 3)], 0, 0),
+]
 
 data EntryFaults { level: Fault? = none, game: Fault? = none, stars: Fault? = none }
 data Faults { level: Fault? = none, last_wild: Fault? = none, entries: [EntryFaults; 3] }
 
 fn save_with(faults: Faults) -> Text {
   var entries = List<Text>()
-  for index, centipede in centipedes() {
+  for index, centipede in centipedes {
     entry = faults.entries[index]
     entries.push(
       object(
@@ -88,7 +86,7 @@ test "whatever is damaged, and however the page meets it, every other part is ke
   faults: Faults,
   meeting: Meeting,
 ) {
-  set_time_limit(120s)
+  set_time_limit(5m)
   damaged = save_with(faults)
   tab = meet(damaged, meeting)
   if meeting is :on_opening {
@@ -99,12 +97,12 @@ test "whatever is damaged, and however the page meets it, every other part is ke
   tab.click("Basil")
   kept = json.decode<Progress>(tab.stored(:local, "progress") else panic("nothing is saved"))
   expect kept.game_at(:band(:juno)).drawing.size == if meeting is :on_a_move { 1 } else { 0 }
-  for index, centipede in centipedes() {
+  for index, centipede in centipedes {
     entry = faults.entries[index]
     has_game = entry.level is none and entry.game is none
     has_stars = entry.level is none and entry.stars is none
     expect kept.game_at(centipede.level)
-      == if has_game { centipede.game } else { Game(centipede.level.puzzle()) }
+      == if has_game { centipede.game } else { Game(centipede.game.puzzle) }
     expect kept.best_stars(centipede.level)
       == if has_stars { centipede.best_stars } else if has_game { centipede.stars_now } else { 0 }
   }

@@ -106,3 +106,49 @@ test "damage that's done while the page is open costs no more" {
   expect_only_otto_lost(tab)
   expect tab.stored(:local, "progress.unread") == damaged
 }
+
+test "a damaged entry that has another centipede's name doesn't take its place" {
+  damaged = swapped(sound_save(), `"pauses":[2,2,4,2]`, `"pauses":"x"`)
+  tab = opened(swapped(damaged, `"pip"`, `"mabel"`))
+  expect tab.is_visible("1 take · par 4") and starred(tab).is_empty()
+}
+
+test "another centipede's damage leaves the snails and a half-drawn thread alone" {
+  save = sound_save()
+  tab = opened(save)
+  for label in ["Hold C", "Thread A"] { tab.click(label) }
+  tab.store(:local, "progress", with_ottos_thread_reversed(save))
+  expect tab.count(css(".snail")) == 1 and tab.count(css(".picked")) == 1
+}
+
+test "a move in a game that's been damaged is dropped, and the game starts afresh" {
+  save = sound_save()
+  tab = opened(save)
+  tab.store(:local, "progress", swapped(save, `"ticks":4`, `"ticks":0`), is_heard: false)
+  draw(tab, "AB")
+  expect threads(tab).is_empty() and tab.is_visible("0 takes · par 4")
+}
+
+test "with no room for a copy, the damaged text stays where it is and play goes on" {
+  damaged = with_ottos_thread_reversed(sound_save())
+  tab = open_blank_tab()
+  tab.store(:local, "progress", damaged)
+  tab.set_storage_full(true)
+  tab.visit("/")
+  draw(tab, "AB AC")
+  expect_only_otto_lost(tab)
+  expect threads(tab).size == 2 and tab.stored(:local, "progress") == damaged
+  tab.set_storage_full(false)
+  draw(tab, "BD")
+  tab.reload()
+  expect threads(tab).size == 3 and tab.stored(:local, "progress.unread") == damaged
+}
+
+test "a second damaged text is kept beside the first" {
+  tab = opened("first")
+  draw(tab, "AB")
+  tab.store(:local, "progress", "second")
+  draw(tab, "AC")
+  expect tab.stored(:local, "progress.unread") == "first"
+  expect tab.stored(:local, "progress.unread.2") == "second"
+}

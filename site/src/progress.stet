@@ -47,3 +47,29 @@ pub fn Progress.record(edit self, level: Level, before: Game, after: Game) -> Bo
   @entries.push(Entry { level, game: after.saved(), best_stars })
   true
 }
+
+// The parts of one entry of a damaged save. Each is none if it can't be read.
+pub data Remains { level: Level?, game: SavedGame?, best_stars: Int? }
+
+fn Remains.whole(self) -> Entry? {
+  Entry { level: try @level, game: try @game, best_stars: try @best_stars }
+}
+
+// A game that can't be read starts afresh. Stars that can't be read are those that its game has.
+fn Remains.patched(self, level: Level) -> Entry {
+  game = @game else Game(level.puzzle()).saved()
+  best_stars = @best_stars else Game.restored(level.puzzle(), game).stars(level.par()).size
+  Entry { level, game, best_stars }
+}
+
+pub fn Progress.salvaged(level: Level?, last_wild: WildNumber?, remains: [Remains]) -> Progress {
+  // The whole entries go first, so that a damaged one with the wrong name can't hide one of them.
+  var entries = remains.filter_map(it => it.whole())
+  for damaged in remains {
+    if damaged.whole() is none and damaged.level is some(owner) {
+      if not entries.any(entry => entry.level == owner) { entries.push(damaged.patched(owner)) }
+    }
+  }
+
+  Progress { level: level else :band(:pip), last_wild: last_wild else 1, entries }
+}

@@ -7,9 +7,15 @@ import ./music
 import ./pen
 import ./player
 import ./progress { Progress }
+import ./salvage { salvage }
 import ./timing { Foot, Link }
 
-live slot = storage.slot("progress", Progress(), on.outside_change: catch_up())
+const save_key = "progress"
+
+live slot = storage.slot(save_key, Progress(), on.outside_change: catch_up())
+
+// The slot reports only the outside changes that it can read.
+live damage_watch = storage.watch(save_key, on.outside_change: mend())
 pub live saved = @slot.value
 
 pub var level = @saved.level
@@ -39,9 +45,30 @@ pub live threads = (if @phase is :mapping { @game.drawing } else { @game.puzzle.
 pub live take_number = @game.find_take(@holds.held)
 pub live heard = @take_number.map(number => @game.heard(number))
 
+task mend_on_opening {
+  mend()
+  @level = @saved.level
+  catch_up()
+}
+
+// Puts what can be read of a damaged save in its place. The slot keeps a copy of the damaged text
+// first. If it can't save, it holds on to the moves made since, which mending again would undo.
+fn mend() {
+  @slot.read_again()
+  if not @slot.is_unreadable or @slot.has_failed { return }
+  @slot.set(salvage(Storage.get(:local, save_key) else return))
+  catch_up()
+}
+
+// Every change goes through here, since this tab may not have been told of damage.
+fn change_save<R: Owned>(change: pure fn(edit Progress) -> R) -> R {
+  mend()
+  @slot.change(change)
+}
+
 pub fn open(chosen: Level) {
   @level = chosen
-  @slot.change(it => it.visit(chosen))
+  change_save(it => it.visit(chosen))
   begin(@saved.game_at(chosen))
 }
 
@@ -68,7 +95,7 @@ fn begin(next: Game) {
 // seeing that game.
 fn advance(next: Game) -> Bool {
   (played_level, shown) = (@level, @game)
-  is_recorded = @slot.change(it => it.record(played_level, shown, next))
+  is_recorded = change_save(it => it.record(played_level, shown, next))
   if is_recorded { @game = next }
   is_recorded
 }

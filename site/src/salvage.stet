@@ -1,0 +1,36 @@
+// Reads what it can of a save that can't be read as a whole.
+import json { Json, Node }
+import ./game { SavedGame }
+import ./levels { Level, WildNumber }
+import ./progress { Progress, Remains }
+
+pub fn salvage(text: Str) -> Progress {
+  // A repeated name or a deep nest spoils only the part that it's in.
+  options = json.Options { allow_duplicates: true, keep_deeper_raw: true }
+  document = json.parse_with(text, options) catch _ { return Progress() }
+  save = document.root()
+  Progress.salvaged(
+    read_member<Level>(save, "level"),
+    read_member<WildNumber>(save, "last_wild"),
+    read_entries(save) else [],
+  )
+}
+
+fn read_entries(save: Node) -> List<Remains>? {
+  entries = try (try only_member(save, "entries")).as_list()
+  entries.map(entry => Remains {
+    level: read_member<Level>(entry, "level"),
+    game: read_member<SavedGame>(entry, "game"),
+    best_stars: read_member<Int>(entry, "best_stars"),
+  })
+}
+
+fn read_member<T: Json + Owned>(object: Node, name: Str) -> T? {
+  json.try_decode<T>((try only_member(object, name)).json())
+}
+
+// Choosing between two members of the same name would be a guess.
+fn only_member(object: Node, name: Str) -> Node? {
+  named = (try object.as_object()).list().filter(member => member.name == name)
+  if named.size == 1 { named[0].value } else { none }
+}
