@@ -1,8 +1,11 @@
 import test_tabs { BrowserTab, css, open_blank_tab, open_tab }
-import ./helpers { SilentSpeaker, draw }
+import ./helpers { SilentSpeaker, draw, notice }
 import ./speaker { Speaker }
 
 with test_tabs, Speaker = SilentSpeaker {}
+
+const otto_lost = "Part of your save couldn’t be read. Otto’s game was lost."
+const all_lost = "Your save couldn’t be read, so everything in it was lost."
 
 // The save of a player who has three stars on Pip, a thread on Otto and a take on Mabel.
 fn sound_save() -> Text {
@@ -59,7 +62,11 @@ test "a damaged thread costs only its own centipede's game" {
   damaged = with_ottos_thread_reversed(sound_save())
   tab = opened(damaged)
   expect_only_otto_lost(tab)
+  expect notice(tab) == otto_lost
+  tab.click("Dismiss")
+  expect notice(tab) == ""
   tab.reload()
+  expect notice(tab) == ""
   expect_only_otto_lost(tab)
   expect tab.stored(:local, "progress.unread") == damaged
 }
@@ -73,6 +80,7 @@ test "a centipede whose game is damaged keeps its stars" {
   expect threads(tab) == ["F waits for E"]
   visit(tab, "Mabel")
   expect tab.is_visible("1 take · par 4")
+  expect notice(tab) == "Part of your save couldn’t be read. Pip’s game was lost."
 }
 
 test "an unknown centipede costs only its own game, and Pip opens in place of an unknown one" {
@@ -82,6 +90,8 @@ test "an unknown centipede costs only its own game, and Pip opens in place of an
   expect starred(tab) == ["Pip ★★★"]
   visit(tab, "Mabel")
   expect tab.is_visible("1 take · par 4")
+  expect notice(tab)
+    == "Part of your save couldn’t be read. One centipede’s game was lost, with any stars."
 }
 
 test "a save that's cut short starts everything afresh" {
@@ -91,7 +101,10 @@ test "a save that's cut short starts everything afresh" {
   expect open_name(tab) == "Pip" and tab.is_visible("0 takes · par 3")
   expect threads(tab).is_empty() and starred(tab).is_empty()
   draw(tab, "AB")
+  expect notice(tab) == all_lost
+  tab.click("Dismiss")
   tab.reload()
+  expect notice(tab) == ""
   expect threads(tab) == ["B waits for A"] and tab.stored(:local, "progress.unread") == cut
 }
 
@@ -101,10 +114,19 @@ test "damage that's done while the page is open costs no more" {
   damaged = with_ottos_thread_reversed(save)
   tab.store(:local, "progress", damaged, is_heard: each(true, false))
   draw(tab, "AB")
+  expect notice(tab) == otto_lost
   tab.reload()
   expect threads(tab) == ["B waits for A"]
   expect_only_otto_lost(tab)
   expect tab.stored(:local, "progress.unread") == damaged
+}
+
+test "a first visit and a sound save have no notice, and nothing is set aside" {
+  tab = if each(true, false) { open_tab("/") } else { opened(sound_save()) }
+  expect notice(tab) == ""
+  draw(tab, "AB")
+  tab.reload()
+  expect notice(tab) == "" and tab.stored_keys(:local) == ["progress"]
 }
 
 test "a damaged entry that has another centipede's name doesn't take its place" {

@@ -1,4 +1,4 @@
-import test_tabs { BrowserTab, css }
+import test_tabs { BrowserTab, css, role }
 import ./game { Game }
 import ./holds { Holds }
 import ./music { Ear, Note }
@@ -45,6 +45,9 @@ pub fn draw(tab: BrowserTab, pairs: Str) {
 }
 
 pub fn caption(tab: BrowserTab) -> Text { tab.texts(css(".caption")).join("") }
+
+// What a screen reader is told at once, which is empty if there's no notice.
+pub fn notice(tab: BrowserTab) -> Text { tab.texts(role(:alert)).join("") }
 
 pub type Move =
   | listen(holds: List<(u8, u8)>)
