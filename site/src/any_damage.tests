@@ -1,8 +1,8 @@
-// Damages any parts of a save, in any of several ways, and checks what the page keeps.
+// Damages any parts of a save, in any of several ways, and checks what the page keeps and says.
 import json
 import test_tabs { BrowserTab, css, open_blank_tab }
 import ./game { Game }
-import ./helpers { Move, SilentSpeaker, draw, make_move }
+import ./helpers { Move, SilentSpeaker, draw, make_move, notice }
 import ./levels { Level }
 import ./progress { Progress }
 import ./speaker { Speaker }
@@ -82,7 +82,26 @@ fn meet(damaged: Str, meeting: Meeting) -> BrowserTab {
   tab
 }
 
-test "whatever is damaged, and however the page meets it, every other part is kept" (
+// The notice's sentence that has these words, or nothing.
+fn sentence_with(told: Str, words: Str) -> Text {
+  told.replace("No. ", "No ").split('.').list().filter(it => it.contains(words)).join("")
+}
+
+fn expect_told(told: Str, entries: [EntryFaults]) {
+  expect told.is_empty() == entries.all(entry => entry == EntryFaults {})
+  for index, name in ["Pip", "Wild No 43", "Otto"] {
+    entry = entries[index]
+    about_it = sentence_with(told, name)
+    expect about_it.contains("game") == (entry.level is none and entry.game is not none)
+    expect about_it.contains("stars") == (entry.level is none and entry.stars is not none)
+  }
+
+  unnamed = entries.count(entry => entry.level is not none)
+  count = sentence_with(told, "centipede").words().list().first()
+  expect count == [none, some("One"), some("2"), some("3")][unnamed]
+}
+
+test "whatever is damaged, and however it's met, the rest is kept and each loss is told" (
   faults: Faults,
   meeting: Meeting,
 ) {
@@ -94,7 +113,10 @@ test "whatever is damaged, and however the page meets it, every other part is ke
     expect open_name == [if faults.level is none { "Juno" } else { "Pip" }]
   }
 
+  told = notice(tab)
+  expect_told(told, faults.entries)
   tab.click("Basil")
+  expect notice(tab) == told
   kept = json.decode<Progress>(tab.stored(:local, "progress") else panic("nothing is saved"))
   expect kept.game_at(:band(:juno)).drawing.size == if meeting is :on_a_move { 1 } else { 0 }
   for index, centipede in centipedes {
