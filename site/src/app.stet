@@ -9,6 +9,7 @@ import ./drawing_panel { DrawingPanel }
 import ./help { Help }
 import ./keys
 import ./lineup { Lineup, WildPicker }
+import ./loss_notice { LossNotice }
 import ./notebook { Notebook }
 import ./player
 import ./score { Score }
@@ -28,6 +29,7 @@ view Page() {
       <Lineup/>
       <Toolbar/>
     </header>
+    <LossNotice/>
     <tabs.Panel id="lineup" class="game">
       if session.level is :wild(number) { <WildPicker key={number} number={number}/> }
       <Stage/>

@@ -1,4 +1,4 @@
-import test_tabs { BrowserTab, css, open_blank_tab, open_tab }
+import test_tabs { BrowserTab, css, open_blank_tab, open_tab, role }
 import ./helpers { SilentSpeaker, draw, notice }
 import ./speaker { Speaker }
 
@@ -81,6 +81,14 @@ test "a centipede whose game is damaged keeps its stars" {
   visit(tab, "Mabel")
   expect tab.is_visible("1 take · par 4")
   expect notice(tab) == "Part of your save couldn’t be read. Pip’s game was lost."
+}
+
+test "a centipede whose stars are damaged keeps its game, and the stars that it shows" {
+  tab = opened(swapped(sound_save(), `"best_stars":3`, `"best_stars":"x"`))
+  expect notice(tab)
+    == "Part of your save couldn’t be read. The record of Pip’s best stars was lost."
+  visit(tab, "Pip")
+  expect tab.is_visible("An even roll!") and starred(tab) == ["Pip ★★★"]
 }
 
 test "an unknown centipede costs only its own game, and Pip opens in place of an unknown one" {
@@ -173,4 +181,61 @@ test "a second damaged text is kept beside the first" {
   draw(tab, "AC")
   expect tab.stored(:local, "progress.unread") == "first"
   expect tab.stored(:local, "progress.unread.2") == "second"
+}
+
+test "a notice that hasn't been dismissed outlasts a reload, and takes the focus as the page opens" {
+  tab = opened(with_ottos_thread_reversed(sound_save()))
+  expect tab.is_focused(role(:alert))
+  draw(tab, "AB")
+  tab.reload()
+  expect notice(tab) == otto_lost and tab.is_focused(role(:alert))
+}
+
+test "Dismiss doesn't dismiss a loss that the notice hadn't shown" {
+  tab = opened(with_ottos_thread_reversed(sound_save()))
+  mended = tab.stored(:local, "progress") else panic("nothing is saved")
+  tab.store(:local, "progress", swapped(mended, `"ticks":4`, `"ticks":0`), is_heard: false)
+  tab.click("Dismiss")
+  expect notice(tab) == "Part of your save couldn’t be read. Otto’s and Mabel’s games were lost."
+  tab.click("Dismiss")
+  expect notice(tab) == ""
+}
+
+test "two tabs tell of one loss once, and either can dismiss it" {
+  save = sound_save()
+  (one, other) = (opened(save), open_tab("/"))
+  one.store(:local, "progress", swapped(save, `"otto"`, `"otis"`))
+  draw(one, "AB")
+  draw(other, "AC")
+  expect notice(one).contains("One centipede’s game") and notice(other) == notice(one)
+  other.click("Dismiss")
+  expect notice(one) == "" and threads(one) == ["B waits for A", "C waits for A"]
+}
+
+test "a text that isn't a save loses everything, and says so" {
+  tab = opened(each("", "null", "[]", `"progress"`, `{"entries":"x"}`, `{"level":7}`))
+  expect open_name(tab) == "Pip" and notice(tab) == all_lost
+  tab.click("Dismiss")
+  tab.reload()
+  expect notice(tab) == ""
+}
+
+test "a forged save that can be read has no notice" {
+  forged = swapped(sound_save(), `"pauses":[2,2,4,2]`, `"pauses":[77],"x":1,"x":2`)
+  tab = opened(each(forged, "\{}", `{"entries":null}`))
+  draw(tab, "AB")
+  expect notice(tab) == "" and tab.stored(:local, "progress.unread") is none
+}
+
+test "even a long notice fits a phone, comes into view and covers nothing" {
+  tab = opened(sound_save())
+  tab.resize(360, 500)
+  tab.focus(css("li:last-child > .take"))
+  entries = List.filled_by(60, index => `{"level":{"wild":N}}`.replace("N", "{index + 1}"))
+  tab.store(:local, "progress", `{"entries":[` + entries.join(",") + "]}")
+  box = tab.bounding_box(css(".losses"))
+  expect box.y >= 0.0 and box.height < 200.0 and not tab.overflows_horizontally(css("html"))
+  for part in ["main > header", ".game"] { expect not box.overlaps(tab.bounding_box(css(part))) }
+  draw(tab, "AB")
+  expect threads(tab) == ["B waits for A"] and notice(tab).contains("Wild No. 60’s games")
 }

@@ -7,10 +7,16 @@ import ./levels { Level, WildNumber }
 data Entry { level: Level, game: SavedGame, best_stars: Int }
 Entry is Json
 
+// What a damaged save has cost. `unnamed` is the game and the stars of some one centipede.
+pub type Loss = game(level: Level) | stars(level: Level) | unnamed | everything
+pub Loss is Json
+
 pub type Progress {
   pub readonly level: Level = :band(:pip),
   pub readonly last_wild: WildNumber = 1,
   entries: List<Entry> = [],
+  // These are saved until the player dismisses them, so that a reload can't hide one.
+  pub readonly losses: List<Loss> = [],
 }
 
 pub Progress is Json
@@ -48,6 +54,11 @@ pub fn Progress.record(edit self, level: Level, before: Game, after: Game) -> Bo
   true
 }
 
+// A loss that has come since the notice was drawn keeps the notice up.
+pub fn Progress.dismiss(edit self, shown: [Loss]) {
+  if @losses == shown { @losses.clear() }
+}
+
 // The parts of one entry of a damaged save. Each is none if it can't be read.
 pub data Remains { level: Level?, game: SavedGame?, best_stars: Int? }
 
@@ -62,14 +73,36 @@ fn Remains.patched(self, level: Level) -> Entry {
   Entry { level, game, best_stars }
 }
 
-pub fn Progress.salvaged(level: Level?, last_wild: WildNumber?, remains: [Remains]) -> Progress {
+// What's left of a damaged save. Each part is none if it can't be read.
+pub data Wreck {
+  level: Level? = none,
+  last_wild: WildNumber? = none,
+  entries: List<Remains>? = none,
+  losses: List<Loss>? = none,
+}
+
+pub fn Progress.salvaged(wreck: Wreck) -> Progress {
+  remains = wreck.entries else []
+  var losses: List<Loss> = wreck.losses else []
+  if wreck.entries is none { losses.push(:everything) }
+
   // The whole entries go first, so that a damaged one with the wrong name can't hide one of them.
   var entries = remains.filter_map(it => it.whole())
   for damaged in remains {
-    if damaged.whole() is none and damaged.level is some(owner) {
-      if not entries.any(entry => entry.level == owner) { entries.push(damaged.patched(owner)) }
+    if damaged.whole() is not none { continue }
+    if damaged.level is some(level) and not entries.any(entry => entry.level == level) {
+      entries.push(damaged.patched(level))
+      if damaged.game is none { losses.push(:game(level)) }
+      if damaged.best_stars is none { losses.push(:stars(level)) }
+    } else {
+      losses.push(:unnamed)
     }
   }
 
-  Progress { level: level else :band(:pip), last_wild: last_wild else 1, entries }
+  Progress {
+    level: wreck.level else :band(:pip),
+    last_wild: wreck.last_wild else 1,
+    entries,
+    losses,
+  }
 }

@@ -2,18 +2,19 @@
 import json { Json, Node }
 import ./game { SavedGame }
 import ./levels { Level, WildNumber }
-import ./progress { Progress, Remains }
+import ./progress { Loss, Remains, Wreck }
 
-pub fn salvage(text: Str) -> Progress {
+pub fn read_wreck(text: Str) -> Wreck {
   // A repeated name or a deep nest spoils only the part that it's in.
   options = json.Options { allow_duplicates: true, keep_deeper_raw: true }
-  document = json.parse_with(text, options) catch _ { return Progress() }
+  document = json.parse_with(text, options) catch _ { return Wreck {} }
   save = document.root()
-  Progress.salvaged(
-    read_member<Level>(save, "level"),
-    read_member<WildNumber>(save, "last_wild"),
-    read_entries(save) else [],
-  )
+  Wreck {
+    level: read_member<Level>(save, "level"),
+    last_wild: read_member<WildNumber>(save, "last_wild"),
+    entries: read_entries(save),
+    losses: read_member<List<Loss>>(save, "losses"),
+  }
 }
 
 fn read_entries(save: Node) -> List<Remains>? {

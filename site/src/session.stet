@@ -7,7 +7,7 @@ import ./music
 import ./pen
 import ./player
 import ./progress { Progress }
-import ./salvage { salvage }
+import ./salvage { read_wreck }
 import ./timing { Foot, Link }
 
 const save_key = "progress"
@@ -56,7 +56,8 @@ task mend_on_opening {
 fn mend() {
   @slot.read_again()
   if not @slot.is_unreadable or @slot.has_failed { return }
-  @slot.set(salvage(Storage.get(:local, save_key) else return))
+  damaged = Storage.get(:local, save_key) else return
+  @slot.set(Progress.salvaged(read_wreck(damaged)))
   catch_up()
 }
 
@@ -64,6 +65,11 @@ fn mend() {
 fn change_save<R: Owned>(change: pure fn(edit Progress) -> R) -> R {
   mend()
   @slot.change(change)
+}
+
+pub fn dismiss_losses() {
+  shown = copy @saved.losses
+  change_save(it => it.dismiss(shown))
 }
 
 pub fn open(chosen: Level) {

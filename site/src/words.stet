@@ -1,7 +1,9 @@
-// Puts takes, links and objections into English.
+// Puts takes, links, objections and losses into English.
 import ./evidence { Objection, Take }
 import ./holds { Hold, ticks_held }
+import ./levels { Level }
 import ./notation { letter }
+import ./progress { Loss }
 import ./timing { Link }
 
 pub fn listed(items: [Text]) -> Text {
@@ -41,5 +43,45 @@ pub fn objection_sentence(objection: Objection) -> Text {
     :misjudged(foot, heard, expected) => "Foot {letter(foot)} was {lateness(heard)}, but by your threads it would be {lateness(expected)}."
   }
 }
+
+pub fn loss_report(losses: [Loss]) -> Text {
+  var games = Set<Level>(), stars = Set<Level>(), unnamed = 0
+  for loss in losses {
+    match loss {
+      :game(level) => games.add(level)
+      :stars(level) => stars.add(level)
+      :unnamed => unnamed += 1
+      :everything => {}
+    }
+  }
+
+  var sentences = List<Text>()
+  if losses.has(:everything) {
+    sentences.push("Your save couldn’t be read, so everything in it was lost.")
+  }
+
+  if losses.any(loss => loss != :everything) {
+    sentences.push("Part of your save couldn’t be read.")
+  }
+
+  if games.size == 1 { sentences.push("{owners(games)} game was lost.") }
+  if games.size > 1 { sentences.push("{owners(games)} games were lost.") }
+  if stars.size > 0 {
+    sentences.push("The record of {owners(stars)} best stars was lost.")
+  }
+
+  other = if games.size + stars.size > 0 { "other " } else { "" }
+  if unnamed == 1 {
+    sentences.push("One {other}centipede’s game was lost, with any stars.")
+  }
+
+  if unnamed > 1 {
+    sentences.push("{unnamed} {other}centipedes’ games were lost, with any stars.")
+  }
+
+  sentences.join(" ")
+}
+
+fn owners(levels: Set<Level>) -> Text { listed(levels.map(level => "{level.title()}’s")) }
 
 expect listed(["A"]) == "A" and listed(["A", "B", "C"]) == "A, B and C"
