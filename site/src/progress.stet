@@ -24,6 +24,8 @@ pub Progress is Json
 pub fn Progress.new() -> Progress { Progress {} }
 
 pub fn Progress.visit(edit self, level: Level) {
+  claim @entries == old @entries and @losses == old @losses
+
   @level = level
   if level is :wild(number) { @last_wild = number }
 }
@@ -46,6 +48,7 @@ pub fn Progress.record(edit self, level: Level, before: Game, after: Game) -> Bo
   // A centipede's best stars are never lost, and playing one leaves the others' saves alone.
   claim @best_stars(level) >= old @best_stars(level)
   claim every entry in old @entries { entry.level == level or @entries.has(entry) }
+  claim @losses == old @losses
 
   if @game_at(level) != before { return false }
   best_stars = max(@best_stars(level), after.stars(level.par()).size)
@@ -56,6 +59,10 @@ pub fn Progress.record(edit self, level: Level, before: Game, after: Game) -> Bo
 
 // A loss that has come since the notice was drawn keeps the notice up.
 pub fn Progress.dismiss(edit self, shown: [Loss]) {
+  claim identical(self, Progress { ..old self, losses: @losses })
+  claim every loss in old @losses { shown.has(loss) or @losses.has(loss) }
+  claim if shown == old @losses { @losses.is_empty() }
+
   if @losses == shown { @losses.clear() }
 }
 
@@ -68,9 +75,32 @@ fn Remains.whole(self) -> Entry? {
 
 // A game that can't be read starts afresh. Stars that can't be read are those that its game has.
 fn Remains.patched(self, level: Level) -> Entry {
+  claim result.level == level
+  claim @game is none or @game == result.game
+  claim @best_stars is none or @best_stars == result.best_stars
+
   game = @game else Game(level.puzzle()).saved()
   best_stars = @best_stars else Game.restored(level.puzzle(), game).stars(level.par()).size
   Entry { level, game, best_stars }
+}
+
+spec fn has_own_name(parts: [Remains], at: Size) -> Bool {
+  parts[at].level is not none
+    and every other in 0..parts.size { other == at or parts[other].level != parts[at].level }
+}
+
+spec fn Remains.is_kept_in(self, entries: [Entry]) -> Bool {
+  any entry in entries {
+    @level == entry.level
+      and (@game is none or @game == entry.game)
+      and (@best_stars is none or @best_stars == entry.best_stars)
+  }
+}
+
+spec fn Remains.is_named_in(self, losses: [Loss]) -> Bool {
+  level = @level else return false
+  (@game is not none or losses.has(:game(level)))
+    and (@best_stars is not none or losses.has(:stars(level)))
 }
 
 // What's left of a damaged save. Each part is none if it can't be read.
@@ -82,13 +112,56 @@ pub data Wreck {
 }
 
 pub fn Progress.salvaged(wreck: Wreck) -> Progress {
+  spec parts = wreck.entries else []
+  spec earlier = wreck.losses else []
+
+  // Whatever else is damaged, the entries that can be read come first, as they were and in order.
+  claim result.entries.starts_with(parts.filter_map(it => it.whole()))
+
+  // An entry with a name of its own keeps what can be read, and is named for what can't.
+  claim every at, part in parts {
+    if has_own_name(parts, at) {
+      part.is_kept_in(result.entries) and part.is_named_in(result.losses)
+    }
+  }
+
+  // Nothing goes without a word, and there's no word if nothing went.
+  claim every part in parts {
+    part.is_named_in(result.losses) or result.losses.has(:unnamed)
+  }
+
+  claim result.losses.count(it => it is :unnamed) >= parts.count(it => it.level is none)
+  claim if wreck.entries is none { result.losses.has(:everything) }
+  claim every loss in earlier { result.losses.has(loss) }
+  claim if wreck.entries is not none and parts.all(it => it.whole() is not none) {
+    result.losses == earlier
+  }
+
   remains = wreck.entries else []
   var losses: List<Loss> = wreck.losses else []
   if wreck.entries is none { losses.push(:everything) }
 
   // The whole entries go first, so that a damaged one with the wrong name can't hide one of them.
   var entries = remains.filter_map(it => it.whole())
-  for damaged in remains {
+  for done, damaged in remains {
+    invariant every entry in entries {
+      any at, part in remains {
+        part.level == entry.level and (at < done or part.whole() is not none)
+      }
+    }
+
+    invariant every at, part in remains {
+      if part.whole() is not none or (at < done and has_own_name(remains, at)) {
+        part.is_kept_in(entries)
+      }
+    }
+
+    invariant every at in 0..done {
+      if has_own_name(remains, at) { remains[at].is_named_in(losses) }
+    }
+
+    invariant losses.count(it => it is :unnamed) >= remains[..done].count(it => it.level is none)
+
     if damaged.whole() is not none { continue }
     if damaged.level is some(level) and not entries.any(entry => entry.level == level) {
       entries.push(damaged.patched(level))
