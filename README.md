@@ -16,12 +16,6 @@ There are seven centipedes to learn from, and 9,999 wild ones that are called up
 
 It's written in Stet, whose pages are experimental. It has only been tried in Chromium.
 
-## Questions for the owner
-
-- **Should stars be earned by playing again from memory?** Start over keeps the puzzle and forgets its takes, guesses and hints, so anyone who has seen the answer can get three stars. The alternative is to count only the first finish.
-- **Should the page say when a save can't be read?** It now starts every centipede afresh without a word, even if only one's entry is damaged. The old text is kept in the browser under `progress.unread`. The alternative is to warn, and keep the entries that can be read.
-- **Do the drums sound good?** Their timing and loudness have been measured, but nobody has listened to them.
-
 ## The rules that it keeps
 
 | Rule | What's proved | What's only tested, or checked as it runs |
@@ -35,11 +29,13 @@ It's written in Stet, whose pages are experimental. It has only been tried in Ch
 | The even roll can always be reached. | After a right drawing, every even roll wins and nothing else does (roll.stet, game.stet). Until it's won, a change is allowed just when the pause is from 1 to 9 and no more pauses are changed than the puzzle's cure needs, and it leaves the other pauses alone. From any such position there's a hint, which is an allowed change, and taking hints ends on an even roll (tuning.stet, game.stet). | That a puzzle's cure is even is checked each time one is made. A test makes all seven and all 9,999, so each passes that check and each search ends. |
 | Stars are earned. | A finished game has a star just when it's within the par that it's given, had no wrong guess, or had no hint (game.stet). Recording a game never lowers its centipede's best stars, or touches another's save (progress.stet). | Looking up the best stars, each centipede's par, and that its links can be known within par. The last is tested for the seven, and for a sample of the wild ones. |
 | A save brings back the same game. | Even a forged save can't break the limits on takes and pauses, or get past a wrong drawing. Restoring a save forgives no guess or hint that it records (game.stet), though someone who edits theirs can give themselves stars. | That a game comes back exactly, after generated moves and in two tabs. A save names its puzzle only by name or number, so a test pins every puzzle. |
-| One tab doesn't undo another's work. | A move is accepted just when it was made in the game that's saved, and otherwise the save is left alone (progress.stet). | Looking up the saved game, that every move is saved this way, and that the screen then shows the saved game. A browser can still lose one of two saves that are made within a few milliseconds. |
+| Damage to one centipede's save costs no other anything. | Once a damaged save's parts have been read, every whole entry is kept as it was, ahead of any damaged one. A damaged entry whose name no other has keeps its game or its stars, if those were read (progress.stet). | Reading the parts from the text, looking an entry up, that the page does this whenever it meets damage, and that the damaged text is kept first. |
+| Nothing is dropped as unreadable without a word. | Of the parts that were read, each missing game or best is recorded as a loss: by name if no other entry has that name, and in a count if the name can't be read. Entries that can't be read at all are recorded as a loss of everything. If every entry is whole, no loss is added. A move or a change of centipede keeps the losses, and Dismiss clears only those that it's given (progress.stet). | The notice's words, that it's an alert that fits a phone, and that Dismiss is given the losses that were shown. It hasn't been tried with a real screen reader. |
+| One tab doesn't undo another's work. | A move is accepted just when it was made in the game that's saved, and otherwise the save is left alone (progress.stet). | Looking up the saved game, that every move is saved this way, that the screen then shows the saved game, and that a dropped move shows and plays nothing of itself. A browser can still lose one of two saves that are made within a few milliseconds. |
 
 The proofs are about calls that return, so they don't rule out a panic. `stet prove` says that it assumes `held_pauses`, `Puzzle.play`, `Game.heard`, `Game.objections_from` and `Progress.game_at` return, since claims call them.
 
-Nothing is proved about the views, the gestures, the browser's storage, the synthesizer, or session.stet and player.stet, which pass the rules their values. Page tests read back the score, the notebook, the threads, the captions and the notes that are played. test/sound.py records the built page in Chromium, and checks when each beat sounds and in which ear. No test judges the drums' tone.
+Nothing is proved about the views, the gestures, the browser's storage, the synthesizer, or session.stet and player.stet, which pass the rules their values. Page tests read back the score, the notebook, the threads, the captions and the notes that are played. test/sound.py records the built page in Chromium, and checks when each beat sounds and in which ear. Nobody has judged the drums' tone: their timing and loudness have been measured, but nobody has listened to them.
 
 ## Where the brief was silent
 
@@ -48,12 +44,24 @@ Nothing is proved about the views, the gestures, the browser's storage, the synt
 - Pauses are hidden until the drawing is right. A link that can never be heard may be drawn or left out.
 - An even roll has one foot on each beat and equal gaps, in any order and at any speed. The gold lines mark one such roll.
 - There's a star for staying within par, one for no wrong guesses and one for no hints. Replaying a take is free, and so is checking a drawing that the notebook already contradicts. A take that the centipede adds counts toward par.
+- Stars are for the game since the last Start over, so a player may earn them from memory.
+- "Another", and "Next centipede" after the band, may draw any wild centipede from 1 to 9999.
 - Progress is saved, but the sound switches and the snails' places aren't.
-- A tab follows another tab's moves on the same centipede, and drops its own snails and half-drawn thread when it does. A move made before it has caught up is dropped too.
+- A tab follows another tab's moves on the same centipede, and drops its own snails and half-drawn thread when it does. A move made before it has caught up is dropped too, and says nothing of itself.
 - A drag belongs to the finger that began it, and other fingers can't end it.
+
+## When a save is damaged
+
+- Each centipede's save stands alone. One whose game can't be read starts afresh, and keeps its best stars. If only its best stars can't be read, it keeps its game, and the stars that this game has earned.
+- An entry is dropped and counted if its name can't be read, or if it's damaged and has the name of another that's kept.
+- If the page can't read which centipede was open, it opens Pip, and if it can't read the last wild number, that's 1. Neither brings a notice. A page that's already open stays on its centipede.
+- If the text isn't JSON, as when it's cut short or a quote is missing anywhere in it, everything starts afresh. Every game does if the list of entries can't be read.
+- A notice says what was lost. It stays, in every tab and through reloads, until it's dismissed.
+- What's left is saved as soon as the damage is met, even in a page that's open and still showed the lost game. The damaged text is first kept whole under `progress.unread`, and later ones under `progress.unread.2` and so on. If there's no room for that, nothing is saved, the page says so, and a reload brings the notice back.
+- A save that can be read as a whole opens with no notice, even if it has been changed. So the page can't tell when an entry has been removed, or given another centipede's name.
 
 ## The code
 
-It's all in site/src. The rules have no vars or views: they're the files named above, with levels, wild and synth. The state is in session, pen, player and speaker, and the views start at app.
+It's all in site/src. The rules have no vars or views: they're the files named above, with levels, wild, salvage and synth. The state is in session, pen, player and speaker, and the views start at app.
 
-It uses Stet's look, icons, tabs, dialog, tooltips and shortcuts. It leaves out extra/data_table, since the score is a timeline and the notebook is a list of buttons. It leaves out toasts, since a verdict has to stay on the screen while you think about it.
+It uses Stet's look, icons, tabs, dialog, tooltips and shortcuts. It leaves out extra/data_table, since the score is a timeline and the notebook is a list of buttons. It leaves out toasts, since a verdict has to stay on the screen while you think about it. The notice of a damaged save stays during play too, and as a toast it would cover the notebook, or the score on a phone.
