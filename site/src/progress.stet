@@ -70,6 +70,8 @@ pub fn Progress.dismiss(edit self, shown: [Loss]) {
 pub data Remains { level: Level?, game: SavedGame?, best_stars: Int? }
 
 fn Remains.whole(self) -> Entry? {
+  claim (result is none) == (@level is none or @game is none or @best_stars is none)
+
   Entry { level: try @level, game: try @game, best_stars: try @best_stars }
 }
 
@@ -103,6 +105,8 @@ spec fn Remains.is_named_in(self, losses: [Loss]) -> Bool {
     and (@best_stars is not none or losses.has(:stars(level)))
 }
 
+spec fn unnamed_in(losses: [Loss]) -> Int { losses.count(it => it is :unnamed) }
+
 // What's left of a damaged save. Each part is none if it can't be read.
 pub data Wreck {
   level: Level? = none,
@@ -130,7 +134,7 @@ pub fn Progress.salvaged(wreck: Wreck) -> Progress {
     part.is_named_in(result.losses) or result.losses.has(:unnamed)
   }
 
-  claim result.losses.count(it => it is :unnamed) >= parts.count(it => it.level is none)
+  claim unnamed_in(result.losses) >= unnamed_in(earlier) + parts.count(it => it.level is none)
   claim if wreck.entries is none { result.losses.has(:everything) }
   claim every loss in earlier { result.losses.has(loss) }
   claim if wreck.entries is not none and parts.all(it => it.whole() is not none) {
@@ -160,7 +164,8 @@ pub fn Progress.salvaged(wreck: Wreck) -> Progress {
       if has_own_name(remains, at) { remains[at].is_named_in(losses) }
     }
 
-    invariant losses.count(it => it is :unnamed) >= remains[..done].count(it => it.level is none)
+    invariant unnamed_in(losses)
+      >= unnamed_in(earlier) + remains[..done].count(it => it.level is none)
 
     if damaged.whole() is not none { continue }
     if damaged.level is some(level) and not entries.any(entry => entry.level == level) {

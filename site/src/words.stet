@@ -85,3 +85,6 @@ pub fn loss_report(losses: [Loss]) -> Text {
 fn owners(levels: Set<Level>) -> Text { listed(levels.map(level => "{level.title()}’s")) }
 
 expect listed(["A"]) == "A" and listed(["A", "B", "C"]) == "A, B and C"
+
+expect loss_report([:everything, :game(:wild(7)), :unnamed, :game(:wild(7)), :unnamed])
+  == "Your save couldn’t be read, so everything in it was lost. Part of your save couldn’t be read. Wild No. 7’s game was lost. 2 other centipedes’ games were lost, with any stars."
