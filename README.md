@@ -16,6 +16,23 @@ There are seven centipedes to learn from, and 9,999 wild ones that are called up
 
 It's written in Stet, whose pages are experimental. It has only been tried in Chromium.
 
+## Doubt, hints and the crown
+
+**What's in doubt.** Take every drawing that fits all the notebook's takes, the original included, as Check judges fit. A pair of feet is *certain* if all of them join it, directly or through others, and *ruled out* if none does. Otherwise it's *in doubt*. The notebook counts the pairs in doubt, for free and whatever you've drawn, and each take shows how many it settled when it was first heard.
+
+**Hint, while drawing,** does the first of these that applies, and the caption says what and why.
+
+1. It erases one thread whose pair is ruled out.
+2. It draws one thread for a certain pair that the drawing doesn't yet join.
+3. If anything's in doubt, it sets the snails for a new take, which depends on the notebook alone. You still press Listen, and the take counts toward par.
+4. It says to press Check.
+
+In 1 and 2 it takes the follower nearest the head, and then the leader nearest that follower. Steps 1 to 3 cost the star for no hints, and step 4 is free. A hint drops a half-drawn thread, and is saved or dropped like any move.
+
+**The snails' score,** beside par, is the number of takes that following hints uses, from a fresh game until nothing's in doubt.
+
+**A crown** goes to a finished game that has three stars, left nothing in doubt, and used no more takes than the snails' score. The finish says which of those were missed. The lineup shows a crown beside the stars, and it's kept as they are. A finished game in an older save has its crown if it meets the terms.
+
 ## The rules that it keeps
 
 | Rule | What's proved | What's only tested, or checked as it runs |
