@@ -1,6 +1,7 @@
 // One go at one centipede: listen and draw, then tune, then roll.
 import json { Json }
 import ./answer { find_mistake, implies }
+import ./doubt { Clues }
 import ./evidence { Objection, Take, explains, objections }
 import ./fairness { long_hold_objects }
 import ./holds { Hold, Holds, held_pauses }
@@ -75,6 +76,13 @@ pub fn Game.heard(self, take_number: Size) -> Take {
   claim keeps_time(@puzzle.links, held_pauses(@puzzle.pauses, result.holds), result.times)
 
   Take { holds: @takes[take_number], times: @puzzle.play(@takes[take_number]) }
+}
+
+// All that the player has heard.
+pub fn Game.clues(self) -> Clues {
+  var clues = Clues(@puzzle.times)
+  for number in 0..@takes.size { clues.hear(@heard(number)) }
+  clues
 }
 
 pub fn Game.objections_from(self, take_number: Size) -> List<Objection> {

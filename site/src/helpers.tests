@@ -1,6 +1,7 @@
 import test_tabs { BrowserTab, css, role }
 import ./game { Game }
-import ./holds { Holds }
+import ./holds { Hold, Holds }
+import ./levels { Level }
 import ./music { Ear, Note }
 import ./speaker { Speaker }
 import ./timing { link_between }
@@ -48,6 +49,21 @@ pub fn caption(tab: BrowserTab) -> Text { tab.texts(css(".caption")).join("") }
 
 // What a screen reader is told at once, which is empty if there's no notice.
 pub fn notice(tab: BrowserTab) -> Text { tab.texts(role(:alert)).join("") }
+
+// Reads takes such as "A9 B3+C5".
+pub fn read_takes(plan: Str) -> List<List<Hold>> {
+  plan.words().list().map(word => {
+    word.split('+')
+      .list()
+      .map(part => Hold { foot: part[0] - 'A', ticks: part[1..].to_int() else panic("no ticks") })
+  })
+}
+
+pub fn after_hearing(level: Level, plan: Str) -> Game {
+  var game = Game(level.puzzle())
+  for held in read_takes(plan) { game.listen(Holds.repeating(game.puzzle.patience, held)) }
+  game
+}
 
 pub type Move =
   | listen(holds: List<(u8, u8)>)

@@ -1,6 +1,7 @@
 import fnv
 import ./answer { is_idle, waits_for }
 import ./evidence { Take, objection_at }
+import ./helpers { read_takes }
 import ./holds { Hold }
 import ./notation { letter }
 import ./timing { Link }
@@ -22,15 +23,6 @@ fn wrong_guesses(puzzle: Puzzle) -> List<(Size, List<Link>)> {
   }
 
   guesses
-}
-
-// Reads takes such as "A9 B3+C5".
-fn read_takes(plan: Str) -> List<List<Hold>> {
-  plan.words().list().map(word => {
-    word.split('+')
-      .list()
-      .map(part => Hold { foot: part[0] - 'A', ticks: part[1..].to_int() else panic("no ticks") })
-  })
 }
 
 table plan_for(drummer: Drummer) -> Str {
