@@ -3,6 +3,7 @@ import ./game { Game }
 import ./holds { Hold, Holds }
 import ./levels { Level }
 import ./music { Ear, Note }
+import ./notation { letter }
 import ./speaker { Speaker }
 import ./timing { link_between }
 
@@ -44,6 +45,21 @@ pub fn marks(tab: BrowserTab, selector: Str, name: Str = "--at") -> List<Int> {
 pub fn draw(tab: BrowserTab, pairs: Str) {
   for name in pairs.replace(" ", "").chars { tab.click("Thread {name}") }
 }
+
+// Lifts the snails, and then sets them for each take of a plan such as "C9 A1+B8" and listens.
+pub fn hear(tab: BrowserTab, plan: Str) {
+  for held in read_takes(plan) {
+    while tab.count(css(".snail")) > 0 {
+      tab.click(tab.name_of(css(".sliders label:first-child input")).replace("Ticks to hold", "Hold"))
+    }
+
+    for hold in held { tab.click("Hold {letter(hold.foot)}") }
+    for hold in held { tab.type("Ticks to hold {letter(hold.foot)}", "{hold.ticks}") }
+    for label in ["Listen", "Stop"] { tab.click(label) }
+  }
+}
+
+pub fn doubt_shown(tab: BrowserTab) -> Text { tab.texts(css(".doubt")).join("") }
 
 pub fn caption(tab: BrowserTab) -> Text { tab.texts(css(".caption")).join("") }
 

@@ -1,3 +1,5 @@
+.doubt { margin: -6px 0 0; color: var(--snail); font-size: 0.9rem; font-weight: 700; }
+.settled { color: var(--good); }
 ol {
   display: grid;
   gap: 6px;
@@ -24,5 +26,6 @@ li { margin: 0; }
 .take:hover { background: #ffffff17; }
 .take[aria-current="true"] { border-color: var(--snail); }
 .outcome { color: var(--faint); }
+.worth { flex-basis: 100%; color: var(--snail); }
 .fit { display: flex; flex-basis: 100%; align-items: center; gap: 5px; color: var(--good); }
 .objection { color: var(--late); }

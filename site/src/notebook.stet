@@ -11,6 +11,9 @@ pub view Notebook() {
       "{session.game.takes_used().with_noun("take", "takes")} · par {session.level.par()}"
     </span>
   </header>
+  <p class="doubt" aria-live="polite" class.settled={session.pairs_in_doubt == 0}>
+    {words.doubt_count(session.pairs_in_doubt)}
+  </p>
   <ol>
     for number in reverse 0..session.game.takes.size { <li><Entry number={number}/></li> }
   </ol>
@@ -30,6 +33,7 @@ view Entry(number: Size) {
         {words.knock_ons(session.game.puzzle.times, heard)}
       }
     </span>
+    <span class="worth">"Settled {session.settled[number].with_noun("pair", "pairs")}"</span>
     if not session.threads.is_empty() { <Fit number={number}/> }
   </button>
 }

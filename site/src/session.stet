@@ -1,5 +1,6 @@
 // The game that's being played, and the player's moves in it.
 import storage
+import ./doubt { settled_by_each }
 import ./game { Game, Verdict }
 import ./holds { Holds }
 import ./levels { Level }
@@ -35,6 +36,10 @@ pub live feet = @game.puzzle.feet()
 pub live phase = @game.phase()
 pub live tuned_times = @game.tuned_times()
 pub live stars = @game.stars(@level.par())
+
+live clues = @game.clues()
+pub live pairs_in_doubt = @clues.pairs().in_doubt.size
+pub live settled = settled_by_each(@clues.original, @clues.takes)
 
 // Once the drawing is right, the centipede's own links take its place, idle ones and all.
 pub live threads = (if @phase is :mapping { @game.drawing } else { @game.puzzle.links }).sorted_by(

@@ -28,6 +28,10 @@ pub fn knock_ons(original: [Int], heard: Take) -> Text {
   if late.is_empty() { "No other foot was late" } else { "Late: {late.join(", ")}" }
 }
 
+pub fn doubt_count(pairs: Int) -> Text {
+  if pairs == 0 { "Nothing in doubt" } else { "{pairs.with_noun("pair", "pairs")} in doubt" }
+}
+
 pub fn link_sentence(link: Link) -> Text {
   "{letter(link.follower)} waits for {letter(link.leader)}"
 }
