@@ -8,7 +8,10 @@ pub view Notebook() {
   <header class="panel-title">
     <h2>"Notebook"</h2>
     <span class="tally">
-      "{session.game.takes_used().with_noun("take", "takes")} · par {session.level.par()}"
+      <span>
+        "{session.game.takes_used().with_noun("take", "takes")} · par {session.level.par()}"
+      </span>
+      " · snails {session.snails_score}"
     </span>
   </header>
   <p class="doubt" aria-live="polite" class.settled={session.pairs_in_doubt == 0}>

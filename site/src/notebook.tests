@@ -48,3 +48,11 @@ test "a take that the centipede adds settles pairs too" {
   tab.click("Check")
   expect doubt_shown(tab) == "5 pairs in doubt" and settled(tab)[0] == "Settled 1 pair"
 }
+
+test "the snails' score is beside par, and is each centipede's own" {
+  tab = open_tab("/")
+  hear(tab, "D1")
+  expect tab.texts(css(".tally")) == ["1 take · par 3 · snails 2"]
+  tab.click("Maestro")
+  expect tab.texts(css(".tally")) == ["0 takes · par 6 · snails 4"]
+}

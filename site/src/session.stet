@@ -9,6 +9,7 @@ import ./pen
 import ./player
 import ./progress { Progress }
 import ./salvage { read_wreck }
+import ./snails
 import ./timing { Foot, Link }
 
 const save_key = "progress"
@@ -36,6 +37,7 @@ pub live feet = @game.puzzle.feet()
 pub live phase = @game.phase()
 pub live tuned_times = @game.tuned_times()
 pub live stars = @game.stars(@level.par())
+pub live snails_score = snails.snails_score(@level.puzzle())
 
 live clues = @game.clues()
 pub live pairs_in_doubt = @clues.pairs().in_doubt.size
