@@ -4,6 +4,7 @@ import ./answer { find_mistake, implies }
 import ./doubt { Clues }
 import ./evidence { Objection, Take, explains, objections }
 import ./fairness { long_hold_objects }
+import ./hints { Hint, next_hint }
 import ./holds { Hold, Holds, held_pauses }
 import ./puzzle { Puzzle }
 import ./roll { is_even, is_roll }
@@ -157,6 +158,16 @@ pub fn Game.check(edit self) -> Verdict {
   @takes.push([Hold { foot: mistake.leader, ticks: @puzzle.patience }])
   proof long_hold_objects(@puzzle, @drawing, mistake, @heard(@takes.size - 1))
   :refuted(@takes.size - 1)
+}
+
+// Returns none once the drawing is done. Setting the snails is left to the caller, since their
+// places aren't part of a game.
+pub fn Game.follow_drawing_hint(edit self) -> Hint? {
+  if @is_mapped { return none }
+  hint = next_hint(@clues(), @drawing)
+  if hint is :erase(link) | :draw(link) { @toggle_link(link) }
+  if hint is not :check { @was_hinted = true }
+  hint
 }
 
 pub fn Game.set_pause(edit self, foot: Foot, pause: Int) {

@@ -88,6 +88,7 @@ pub type Move =
   | solve
   | set_pause(foot: u8, pause: u8)
   | hint
+  | drawing_hint
   | reset
   | start_over
 
@@ -111,6 +112,7 @@ pub fn make_move(edit game: Game, move: Move) {
     }
     :set_pause(foot, pause) => game.set_pause(foot % feet, pause % 11)
     :hint => _ = game.follow_hint()
+    :drawing_hint => _ = game.follow_drawing_hint()
     :reset => game.reset_pauses()
     :start_over => game = Game(game.puzzle)
   }
