@@ -26,6 +26,7 @@ fn mapping_caption() -> Text {
     return "Now tap another letter to join it to {letter(foot)}, or tap {letter(foot)} again to cancel."
   }
 
+  if session.drawing_hint is some(hint) { return words.hint_sentence(hint, session.pairs_in_doubt) }
   match session.verdict {
     some(:contradicted(number)) => "Not yet: look at this take again. {first_objection(number)}"
     some(:refuted(number)) =>

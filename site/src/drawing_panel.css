@@ -1,3 +1,6 @@
+.panel-title { gap: 6px; }
+.panel-title h2 { flex: 1; }
+.panel-title button { flex: none; }
 .links {
   display: flex;
   flex-wrap: wrap;

@@ -1,4 +1,4 @@
-// The player's threads in words, and the button that checks them.
+// The player's threads in words, and the buttons that help with them and check them.
 import icons { Icon }
 import ./pen
 import ./session
@@ -7,10 +7,12 @@ import ./words
 pub view DrawingPanel() {
   <header class="panel-title">
     <h2>"Who waits for whom?"</h2>
+    <button on.click={hint()}><Icon name={icons.lightbulb}/>"Hint"</button>
     <button disabled={session.threads.is_empty()} on.click={check()}>
       <Icon name={icons.check}/>"Check"
     </button>
   </header>
+  if not session.game.was_hinted { <p>"A hint costs a star, unless it just says to press Check."</p> }
   <div class="links" tabindex="-1">
     if session.threads.is_empty() {
       <p>
@@ -29,7 +31,13 @@ pub view DrawingPanel() {
   </div>
 }
 
-// On a phone the button is far below the stage, where the verdict is shown.
+// On a phone these buttons are far below the stage, where their answers are shown.
+fn hint() {
+  pen.cancel()
+  session.follow_drawing_hint()
+  Window.scroll_into_view("stage")
+}
+
 fn check() {
   pen.cancel()
   session.check()

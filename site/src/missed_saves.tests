@@ -102,7 +102,7 @@ fn expect_dropped_silently(seen_moves: [Move], missed_moves: [Move], control: Co
 }
 
 test "a move that's dropped during the drawing shows and plays nothing of itself" {
-  control = each(Control.listen, :replay, :thread, :check, :start_over)
+  control = each(Control.listen, :replay, :thread, :check, :hint, :start_over)
   expect_dropped_silently([:toggle(0, 1)], [each(Move.toggle(2, 3), :solve)], control)
 }
 

@@ -2,6 +2,7 @@
 import storage
 import ./doubt { settled_by_each }
 import ./game { Game, Verdict }
+import ./hints { Hint }
 import ./holds { Holds }
 import ./levels { Level }
 import ./music
@@ -32,6 +33,7 @@ tested claim @game == @saved.game_at(@level)
 // The answers to the last check and the last hint are shown until the player's next move.
 pub var verdict: Verdict? = none
 pub var hinted: Foot? = none
+pub var drawing_hint: Hint? = none
 
 pub live feet = @game.puzzle.feet()
 pub live phase = @game.phase()
@@ -130,7 +132,7 @@ pub fn replay(number: Size) {
 }
 
 pub fn toggle_link(link: Link) {
-  @verdict = none
+  (@verdict, @drawing_hint) = (none, none)
   var next = copy @game
   next.toggle_link(link)
   _ = advance(next)
@@ -146,6 +148,15 @@ pub fn check() {
   }
 
   @verdict = answer
+}
+
+pub fn follow_drawing_hint() {
+  interrupt()
+  var next = copy @game
+  hint = next.follow_drawing_hint()
+  if not advance(next) { return }
+  if hint is some(:listen(held)) { @holds = Holds.repeating(@game.puzzle.patience, held) }
+  @drawing_hint = hint
 }
 
 pub fn nudge_pause(foot: Foot, ticks: Int) {
@@ -173,7 +184,7 @@ pub fn follow_hint() {
 
 fn interrupt() {
   player.stop()
-  (@verdict, @hinted) = (none, none)
+  (@verdict, @hinted, @drawing_hint) = (none, none, none)
 }
 
 pub fn play_or_stop() {
@@ -183,6 +194,7 @@ pub fn play_or_stop() {
 fn play() {
   match @phase {
     :mapping => {
+      @drawing_hint = none
       var next = copy @game
       next.listen(@holds)
       if advance(next) {

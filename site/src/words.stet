@@ -1,5 +1,6 @@
-// Puts takes, links, objections and losses into English.
+// Puts takes, links, objections, hints and losses into English.
 import ./evidence { Objection, Take }
+import ./hints { Hint }
 import ./holds { Hold, ticks_held }
 import ./levels { Level }
 import ./notation { letter }
@@ -13,7 +14,11 @@ pub fn listed(items: [Text]) -> Text {
 
 pub fn take_title(holds: [Hold]) -> Text {
   if holds.is_empty() { return "The original" }
-  "Held " + listed(holds.map(hold => "{letter(hold.foot)} by {hold.ticks}"))
+  "Held {holds_phrase(holds)}"
+}
+
+fn holds_phrase(holds: [Hold]) -> Text {
+  listed(holds.map(hold => "{letter(hold.foot)} by {hold.ticks}"))
 }
 
 // Names the feet that were later than their own holds made them.
@@ -45,6 +50,15 @@ pub fn objection_sentence(objection: Objection) -> Text {
     :out_of_turn(link) =>
       "Foot {letter(link.follower)} struck without waiting for {letter(link.leader)}."
     :misjudged(foot, heard, expected) => "Foot {letter(foot)} was {lateness(heard)}, but by your threads it would be {lateness(expected)}."
+  }
+}
+
+pub fn hint_sentence(hint: Hint, pairs_in_doubt: Int) -> Text {
+  match hint {
+    :erase(link) => "The snails erased “{link_sentence(link)}”, since no drawing that fits your notebook joins those two."
+    :draw(link) => "The snails drew “{link_sentence(link)}”, since every drawing that fits your notebook joins those two, directly or through others."
+    :listen(holds) => "With {doubt_count(pairs_in_doubt)}, the snails hold {holds_phrase(holds)} to find out more. Press Listen."
+    :check => "Nothing’s in doubt, and your threads join just the pairs that are certain. Press Check."
   }
 }
 
