@@ -1,5 +1,6 @@
 // What's beside the score once the roll is even.
 import icons { Icon }
+import ./crown { Term, meets }
 import ./game { Star }
 import ./lineup { NextButton }
 import ./session
@@ -17,7 +18,33 @@ pub view Applause() {
       </li>
     }
   </ul>
+  <Crown/>
   <NextButton/>
+}
+
+view Crown() {
+  live missed = Term.all.filter(term => not meets(session.game, session.level.par(), term))
+
+  <div class="crown" class.crowned={@missed.is_empty()}>
+    <span class="star"><Icon name={icons.crown}/></span>
+    <div>
+      if @missed.is_empty() {
+        <b>"Crown earned"</b>
+        <p>"Three stars, nothing in doubt, and no more takes than the snails’ {session.snails_score}."</p>
+      } else {
+        <b>"Crown missed"</b>
+        for term in @missed { <p>{shortfall(term)}</p> }
+      }
+    </div>
+  </div>
+}
+
+fn shortfall(term: Term) -> Text {
+  match term {
+    :three_stars => "It needs all three stars."
+    :no_doubt => "{session.pairs_in_doubt.with_noun("pair was", "pairs were")} left in doubt."
+    :snails_pace => "It took too many takes: {session.game.takes_used()}, to the snails’ {session.snails_score}."
+  }
 }
 
 fn requirement(star: Star) -> Text {

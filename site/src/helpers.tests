@@ -59,6 +59,12 @@ pub fn hear(tab: BrowserTab, plan: Str) {
   }
 }
 
+pub fn finish_pip(tab: BrowserTab, plan: Str) {
+  hear(tab, plan)
+  draw(tab, "AB AC CD")
+  for label in ["Check", "Shorten C"] { tab.click(label) }
+}
+
 pub fn doubt_shown(tab: BrowserTab) -> Text { tab.texts(css(".doubt")).join("") }
 
 pub fn caption(tab: BrowserTab) -> Text { tab.texts(css(".caption")).join("") }
