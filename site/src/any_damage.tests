@@ -43,8 +43,20 @@ const centipedes: List<Played> = [
   played(:band(:otto), [:solve, :set_pause(0, 3)], 0, 0),
 ]
 
-data EntryFaults { level: Fault? = none, game: Fault? = none, stars: Fault? = none }
+// The crown is from an earlier game, and none of the games above would earn one.
+const crowned = Level.band(:pip)
+
+data EntryFaults {
+  level: Fault? = none,
+  game: Fault? = none,
+  stars: Fault? = none,
+  crown: Fault? = none,
+}
+
 data Faults { level: Fault? = none, last_wild: Fault? = none, entries: [EntryFaults; 3] }
+
+// An entry with no record of a crown is just an older one.
+fn EntryFaults.spoils_crown(self) -> Bool { @crown is not none and @crown != Fault.missing }
 
 fn save_with(faults: Faults) -> Text {
   var entries = List<Text>()
@@ -55,6 +67,7 @@ fn save_with(faults: Faults) -> Text {
         member("level", json.encode(centipede.level), entry.level)
           + member("game", json.encode(centipede.game.saved()), entry.game)
           + member("best_stars", "{centipede.best_stars}", entry.stars)
+          + member("has_crown", "{centipede.level == crowned}", entry.crown)
       )
     )
   }
@@ -88,12 +101,15 @@ fn sentence_with(told: Str, words: Str) -> Text {
 }
 
 fn expect_told(told: Str, entries: [EntryFaults]) {
-  expect told.is_empty() == entries.all(entry => entry == EntryFaults {})
+  expect told.is_empty() == entries.all(
+    entry => EntryFaults { ..entry, crown: none } == EntryFaults {} and not entry.spoils_crown()
+  )
   for index, name in ["Pip", "Wild No 43", "Otto"] {
     entry = entries[index]
     about_it = sentence_with(told, name)
     expect about_it.contains("game") == (entry.level is none and entry.game is not none)
     expect about_it.contains("stars") == (entry.level is none and entry.stars is not none)
+    expect about_it.contains("crown") == (entry.level is none and entry.spoils_crown())
   }
 
   unnamed = entries.count(entry => entry.level is not none)
@@ -127,6 +143,8 @@ test "whatever is damaged, and however it's met, the rest is kept and each loss 
       == if has_game { centipede.game } else { Game(centipede.game.puzzle) }
     expect kept.best_stars(centipede.level)
       == if has_stars { centipede.best_stars } else if has_game { centipede.stars_now } else { 0 }
+    expect kept.has_crown(centipede.level)
+      == (centipede.level == crowned and entry.level is none and entry.crown is none)
   }
 
   expect kept.last_wild == if faults.last_wild is none { 43 } else { 1 }

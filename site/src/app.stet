@@ -62,7 +62,7 @@ view ToolButton(label: Str, children: view(), ...button) {
 
 fn ask_to_start_over() {
   question = "Start {session.level.title()} over?"
-  detail = "This clears its takes, threads and pauses. You keep your best stars."
+  detail = "This clears its takes, threads and pauses. You keep your best stars, and any crown."
   if await dialog.confirm(question, detail: detail, accept: "Clear and start over") {
     session.start_over()
   }

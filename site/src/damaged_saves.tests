@@ -99,7 +99,7 @@ test "an unknown centipede costs only its own game, and Pip opens in place of an
   visit(tab, "Mabel")
   expect tab.is_visible("1 take · par 4")
   expect notice(tab)
-    == "Part of your save couldn’t be read. One centipede’s game was lost, with any stars."
+    == "Part of your save couldn’t be read. One centipede’s game was lost, with any stars or crown."
 }
 
 test "a save that's cut short starts everything afresh" {

@@ -1,8 +1,10 @@
 .lineup { gap: 2px; max-width: 100%; margin: 0; overflow-x: auto; border: 0; box-shadow: none; }
 .lineup :global([role="tab"]) {
+  display: grid;
   flex: none;
-  flex-direction: column;
-  justify-content: center;
+  grid-template-columns: auto auto;
+  place-content: center;
+  place-items: center;
   gap: 0;
   height: 40px;
   padding: 0 11px;
@@ -13,7 +15,11 @@
   line-height: 1.15;
 }
 .lineup :global([aria-selected="true"]) { background: var(--edge); color: var(--cream); }
-.stars { color: var(--gold); font-size: 0.7rem; }
+span:first-child, .stars:last-child { grid-column: span 2; }
+.stars, .coronet { color: var(--gold); font-size: 0.7rem; }
+.stars:not(:last-child) { justify-self: end; }
+.coronet { justify-self: start; margin-inline-start: 2px; }
+.coronet :global(svg) { display: block; width: 12px; height: 12px; fill: var(--gold); }
 
 .wild, .wild label {
   display: flex;

@@ -32,6 +32,9 @@ pub view Lineup() {
           {"★".repeat(stars)}
         </span>
       }
+      if session.saved.has_crown(level) {
+        <span class="coronet" role="img" aria-label="Crown"><Icon name={icons.crown}/></span>
+      }
     }
   </tabs.Tabs>
 }

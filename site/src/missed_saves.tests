@@ -75,6 +75,7 @@ test "a move counts just when its game is still the saved one, and never undoes 
   for level in [pip, mabel] {
     expect saved_in(behind).game_at(level) == expected.game_at(level)
     expect saved_in(behind).best_stars(level) == expected.best_stars(level)
+    expect saved_in(behind).has_crown(level) == expected.has_crown(level)
   }
 }
 

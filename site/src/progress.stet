@@ -1,14 +1,26 @@
 // What the browser keeps between visits.
 import json { Json }
+import ./crown { earns_crown }
 import ./game { Game, SavedGame }
 import ./levels { Level, WildNumber }
 
-// `best_stars` outlasts starting over.
-data Entry { level: Level, game: SavedGame, best_stars: Int }
-Entry is Json
+// `best_stars` and `has_crown` outlast starting over. An entry from before there were crowns has no
+// `has_crown` until its game has been judged. A null there is damage, as it is for the stars.
+data Entry { level: Level, game: SavedGame, best_stars: Int, has_crown: Bool? = none }
+Entry is Json { null_is_none = false }
 
-// What a damaged save has cost. `unnamed` is the game and the stars of some one centipede.
-pub type Loss = game(level: Level) | stars(level: Level) | unnamed | everything
+fn Entry.is_crowned(self) -> Bool {
+  @has_crown else earns_crown(Game.restored(@level.puzzle(), @game), @level.par())
+}
+
+// What a damaged save has cost. `unnamed` is the game, stars and crown of some one centipede.
+pub type Loss =
+  | game(level: Level)
+  | stars(level: Level)
+  | crown(level: Level)
+  | unnamed
+  | everything
+
 pub Loss is Json
 
 pub type Progress {
@@ -39,6 +51,26 @@ pub fn Progress.best_stars(self, level: Level) -> Int {
   @entries.first_where(entry => entry.level == level)?.best_stars else 0
 }
 
+pub fn Progress.has_crown(self, level: Level) -> Bool {
+  @entries.first_where(entry => entry.level == level)?.is_crowned() else false
+}
+
+// Judging every game in a long save would take minutes, so each waits until it's in the lineup.
+fn Entry.is_due(self, open: Level, last_wild: WildNumber) -> Bool {
+  @has_crown is none and (@level is :band(_) or @level == open or @level == :wild(last_wild))
+}
+
+pub fn Progress.has_crowns_to_judge(self) -> Bool {
+  @entries.any(entry => entry.is_due(@level, @last_wild))
+}
+
+// Writes down the crowns that so far rest on their games alone, so that they can outlast them.
+pub fn Progress.judge_crowns(edit self) {
+  for edit entry in @entries {
+    if entry.is_due(@level, @last_wild) { entry.has_crown = entry.is_crowned() }
+  }
+}
+
 // Saves the game that a move led to. Returns false if the move was made in a game that's no longer
 // the saved one, as in a tab that hasn't yet heard of another tab's move.
 pub fn Progress.record(edit self, level: Level, before: Game, after: Game) -> Bool {
@@ -52,8 +84,9 @@ pub fn Progress.record(edit self, level: Level, before: Game, after: Game) -> Bo
 
   if @game_at(level) != before { return false }
   best_stars = max(@best_stars(level), after.stars(level.par()).size)
+  has_crown = @has_crown(level) or earns_crown(after, level.par())
   @entries.retain(entry => entry.level != level)
-  @entries.push(Entry { level, game: after.saved(), best_stars })
+  @entries.push(Entry { level, game: after.saved(), best_stars, has_crown })
   true
 }
 
@@ -67,23 +100,32 @@ pub fn Progress.dismiss(edit self, shown: [Loss]) {
 }
 
 // The parts of one entry of a damaged save. Each is none if it can't be read.
-pub data Remains { level: Level?, game: SavedGame?, best_stars: Int? }
+// An older entry's `has_crown` is `some(none)`, since it had no record to lose.
+pub data Remains { level: Level?, game: SavedGame?, best_stars: Int?, has_crown: Bool?? }
 
 fn Remains.whole(self) -> Entry? {
-  claim (result is none) == (@level is none or @game is none or @best_stars is none)
+  claim (result is none)
+    == (@level is none or @game is none or @best_stars is none or @has_crown is none)
 
-  Entry { level: try @level, game: try @game, best_stars: try @best_stars }
+  Entry {
+    level: try @level,
+    game: try @game,
+    best_stars: try @best_stars,
+    has_crown: try @has_crown,
+  }
 }
 
-// A game that can't be read starts afresh. Stars that can't be read are those that its game has.
+// A game that can't be read starts afresh. Stars or a crown that can't be read are those that its
+// game has.
 fn Remains.patched(self, level: Level) -> Entry {
   claim result.level == level
   claim @game is none or @game == result.game
   claim @best_stars is none or @best_stars == result.best_stars
+  claim @has_crown is none or @has_crown == some(result.has_crown)
 
   game = @game else Game(level.puzzle()).saved()
   best_stars = @best_stars else Game.restored(level.puzzle(), game).stars(level.par()).size
-  Entry { level, game, best_stars }
+  Entry { level, game, best_stars, has_crown: @has_crown else none }
 }
 
 spec fn has_own_name(parts: [Remains], at: Size) -> Bool {
@@ -96,6 +138,7 @@ spec fn Remains.is_kept_in(self, entries: [Entry]) -> Bool {
     @level == entry.level
       and (@game is none or @game == entry.game)
       and (@best_stars is none or @best_stars == entry.best_stars)
+      and (@has_crown is none or @has_crown == some(entry.has_crown))
   }
 }
 
@@ -103,6 +146,7 @@ spec fn Remains.is_named_in(self, losses: [Loss]) -> Bool {
   level = @level else return false
   (@game is not none or losses.has(:game(level)))
     and (@best_stars is not none or losses.has(:stars(level)))
+    and (@has_crown is not none or losses.has(:crown(level)))
 }
 
 spec fn unnamed_in(losses: [Loss]) -> Int { losses.count(it => it is :unnamed) }
@@ -172,6 +216,7 @@ pub fn Progress.salvaged(wreck: Wreck) -> Progress {
       entries.push(damaged.patched(level))
       if damaged.game is none { losses.push(:game(level)) }
       if damaged.best_stars is none { losses.push(:stars(level)) }
+      if damaged.has_crown is none { losses.push(:crown(level)) }
     } else {
       losses.push(:unnamed)
     }

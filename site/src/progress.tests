@@ -1,7 +1,8 @@
 import json
-import ./helpers { Moves, make_move }
-import ./holds { Hold }
+import ./helpers { Moves, make_move, read_takes }
+import ./holds { Hold, Holds }
 import ./notation { links_of }
+import ./snails { next_take }
 
 test "a forged save can't skip the drawing or break the allowance" {
   puzzle = Level.band(:pip).puzzle()
@@ -52,4 +53,35 @@ test "any save at all gives a game that can be played, and saved again" (
   for (_, move) in moves { make_move(edit game, move) }
   for number in 0..game.takes.size { _ = game.objections_from(number) }
   expect Game.restored(level.puzzle(), game.saved()) == game
+}
+
+// A finished game that has three stars, and has heard each of the snails' takes and then some more.
+fn finished(level: Level, extra: Str) -> Game {
+  var game = Game(level.puzzle())
+  while next_take(game.clues()) is some(held) {
+    game.listen(Holds.repeating(game.puzzle.patience, held))
+  }
+
+  for held in read_takes(extra) { game.listen(Holds.repeating(game.puzzle.patience, held)) }
+  make_move(edit game, :solve)
+  for foot, pause in level.puzzle().cure { game.set_pause(foot, pause) }
+  game
+}
+
+test "an older wild game has its crown at once, and a record of it once it's in the lineup" (
+  number: WildNumber,
+) {
+  level = Level.wild(number)
+  is_slower = each(false, true)
+  game = finished(level, if is_slower { "G1" } else { "" })
+  var progress = Progress {
+    last_wild: number % 9999 + 1,
+    entries: [Entry { level, game: game.saved(), best_stars: 3 }],
+  }
+
+  expect progress.has_crown(level) == not is_slower and not progress.has_crowns_to_judge()
+  progress.visit(level)
+  expect progress.has_crowns_to_judge()
+  progress.judge_crowns()
+  expect progress.entries[0].has_crown == not is_slower and not progress.has_crowns_to_judge()
 }

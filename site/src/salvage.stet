@@ -23,7 +23,16 @@ fn read_entries(save: Node) -> List<Remains>? {
     level: read_member<Level>(entry, "level"),
     game: read_member<SavedGame>(entry, "game"),
     best_stars: read_member<Int>(entry, "best_stars"),
+    has_crown: read_crown(entry),
   })
+}
+
+fn read_crown(entry: Node) -> Bool?? {
+  if not (try entry.as_object()).list().any(member => member.name == "has_crown") {
+    return some(none)
+  }
+
+  some(some(try read_member<Bool>(entry, "has_crown")))
 }
 
 fn read_member<T: Json + Owned>(object: Node, name: Str) -> T? {

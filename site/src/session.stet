@@ -60,6 +60,12 @@ task mend_on_opening {
   catch_up()
 }
 
+task record_crowns {
+  run while @saved.has_crowns_to_judge()
+
+  change_save(it => it.judge_crowns())
+}
+
 // Puts what can be read of a damaged save in its place. The slot keeps a copy of the damaged text
 // first. If it can't save, it holds on to the moves made since, which mending again would undo.
 fn mend() {

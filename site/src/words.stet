@@ -63,11 +63,12 @@ pub fn hint_sentence(hint: Hint, pairs_in_doubt: Int) -> Text {
 }
 
 pub fn loss_report(losses: [Loss]) -> Text {
-  var games = Set<Level>(), stars = Set<Level>(), unnamed = 0
+  var games = Set<Level>(), stars = Set<Level>(), crowns = Set<Level>(), unnamed = 0
   for loss in losses {
     match loss {
       :game(level) => games.add(level)
       :stars(level) => stars.add(level)
+      :crown(level) => crowns.add(level)
       :unnamed => unnamed += 1
       :everything => {}
     }
@@ -88,13 +89,15 @@ pub fn loss_report(losses: [Loss]) -> Text {
     sentences.push("The record of {owners(stars)} best stars was lost.")
   }
 
-  other = if games.size + stars.size > 0 { "other " } else { "" }
+  if crowns.size == 1 { sentences.push("The record of {owners(crowns)} crown was lost.") }
+  if crowns.size > 1 { sentences.push("The record of {owners(crowns)} crowns was lost.") }
+  other = if games.size + stars.size + crowns.size > 0 { "other " } else { "" }
   if unnamed == 1 {
-    sentences.push("One {other}centipede’s game was lost, with any stars.")
+    sentences.push("One {other}centipede’s game was lost, with any stars or crown.")
   }
 
   if unnamed > 1 {
-    sentences.push("{unnamed} {other}centipedes’ games were lost, with any stars.")
+    sentences.push("{unnamed} {other}centipedes’ games were lost, with any stars or crown.")
   }
 
   sentences.join(" ")
@@ -105,4 +108,4 @@ fn owners(levels: Set<Level>) -> Text { listed(levels.map(level => "{level.title
 expect listed(["A"]) == "A" and listed(["A", "B", "C"]) == "A, B and C"
 
 expect loss_report([:everything, :game(:wild(7)), :unnamed, :game(:wild(7)), :unnamed])
-  == "Your save couldn’t be read, so everything in it was lost. Part of your save couldn’t be read. Wild No. 7’s game was lost. 2 other centipedes’ games were lost, with any stars."
+  == "Your save couldn’t be read, so everything in it was lost. Part of your save couldn’t be read. Wild No. 7’s game was lost. 2 other centipedes’ games were lost, with any stars or crown."

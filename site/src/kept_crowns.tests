@@ -1,0 +1,104 @@
+// A crown is kept as the best stars are.
+import test_tabs { BrowserTab, css, open_blank_tab, open_tab }
+import ./helpers { SilentSpeaker, draw, finish_pip, notice }
+import ./speaker { Speaker }
+
+with test_tabs, Speaker = SilentSpeaker {}
+
+// The page wrote this before it had crowns. Pip was finished after C9 and A1+B8, and Mabel after
+// just A1+B11.
+const older_save: Text = [
+  `{"level":{"band":"mabel"},"last_wild":1,"entries":[{"level":{"band":"pip"},"game":{`,
+  `"takes":[[],[{"foot":2,"ticks":9}],[{"foot":0,"ticks":1},{"foot":1,"ticks":8}]],`,
+  `"drawing":[{"leader":0,"follower":1},{"leader":0,"follower":2},{"leader":2,"follower":3}],`,
+  `"is_mapped":true,"pauses":[2,2,4,2],"was_refuted":false,"was_hinted":false},"best_stars":3},`,
+  `{"level":{"band":"mabel"},"game":{"takes":[[],[{"foot":0,"ticks":1},{"foot":1,"ticks":11}]],`,
+  `"drawing":[{"leader":0,"follower":1},{"leader":0,"follower":2},{"leader":1,"follower":3},`,
+  `{"leader":2,"follower":3},{"leader":3,"follower":4}],"is_mapped":true,"pauses":[2,2,4,2,2],`,
+  `"was_refuted":false,"was_hinted":false},"best_stars":3}],"losses":[]}`,
+].join("")
+
+fn opened(save: Str) -> BrowserTab {
+  tab = open_blank_tab()
+  tab.store(:local, "progress", save)
+  tab.visit("/")
+  tab
+}
+
+fn damage(tab: BrowserTab, sound: Str, damaged: Str) {
+  save = tab.stored(:local, "progress") else panic("nothing is saved")
+  expect save.contains(sound)
+  tab.store(:local, "progress", save.replace(sound, damaged))
+}
+
+// What a screen reader calls each centipede in the lineup that has a star or a crown.
+fn honored(tab: BrowserTab) -> List<Text> {
+  List
+    .filled_by(8, at => tab.name_of(css(".lineup [role=tab]:nth-child({at + 1})")))
+    .filter(name => name.contains(" "))
+}
+
+fn start_over(tab: BrowserTab) {
+  for label in ["Start over", "Clear and start over"] { tab.click(label) }
+}
+
+test "a crown outlasts starting over, a reload, a worse game and damage to its game" {
+  tab = open_tab("/")
+  finish_pip(tab, "C9 A1+B8")
+  start_over(tab)
+  tab.reload()
+  expect honored(tab) == ["Pip 3 stars Crown"] and honored(open_tab("/")) == ["Pip 3 stars Crown"]
+  finish_pip(tab, "")
+  expect tab.is_visible("Crown missed") and honored(tab) == ["Pip 3 stars Crown"]
+  damage(tab, `"pauses":[2,2,4,2]`, `"pauses":"x"`)
+  expect notice(tab) == "Part of your save couldn’t be read. Pip’s game was lost."
+  expect tab.is_visible("0 takes · par 3") and honored(tab) == ["Pip 3 stars Crown"]
+}
+
+test "an open tab hears of a crown, and its own moves don't undo it" {
+  (tab, other) = (open_tab("/"), open_tab("/"))
+  other.click("Otto")
+  finish_pip(tab, "C9 A1+B8")
+  draw(other, "AB")
+  expect honored(other) == ["Pip 3 stars Crown"] and honored(tab) == ["Pip 3 stars Crown"]
+}
+
+test "a crown's record that can't be read is told of, and the crown is then its game's" {
+  tab = open_tab("/")
+  finish_pip(tab, "C9 A1+B8")
+  has_game = each(true, false)
+  if not has_game { start_over(tab) }
+  damage(
+    tab,
+    `"has_crown":true`,
+    `"has_crown":` + each(`"x"`, "null", "1", `true,"has_crown":true`),
+  )
+  expect notice(tab) == "Part of your save couldn’t be read. The record of Pip’s crown was lost."
+  tab.reload()
+  expect honored(tab) == [if has_game { "Pip 3 stars Crown" } else { "Pip 3 stars" }]
+}
+
+test "an older save opens with no notice, and only a game that meets the terms has a crown" {
+  tab = opened(older_save)
+  expect notice(tab) == "" and honored(tab) == ["Pip 3 stars Crown", "Mabel 3 stars"]
+  expect tab.is_visible("1 pair was left in doubt.")
+  tab.click(css(".lineup [role=tab]", showing: "Pip"))
+  expect tab.is_visible("Crown earned")
+  start_over(tab)
+  tab.reload()
+  expect notice(tab) == "" and honored(tab) == ["Pip 3 stars Crown", "Mabel 3 stars"]
+  expect tab.stored_keys(:local) == ["progress"]
+}
+
+test "once an older save's crown has been shown, it outlasts damage to its game" {
+  tab = opened(older_save)
+  damage(tab, `"pauses":[2,2,4,2]`, `"pauses":"x"`)
+  expect notice(tab) == "Part of your save couldn’t be read. Pip’s game was lost."
+  expect honored(tab) == ["Pip 3 stars Crown", "Mabel 3 stars"]
+}
+
+test "an older save that's damaged elsewhere isn't said to have lost a crown" {
+  tab = opened(older_save.replace(`"pauses":[2,2,4,2,2]`, `"pauses":"x"`))
+  expect notice(tab) == "Part of your save couldn’t be read. Mabel’s game was lost."
+  expect honored(tab) == ["Pip 3 stars Crown", "Mabel 3 stars"]
+}
