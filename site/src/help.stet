@@ -26,6 +26,18 @@ pub view Help(on.close) {
     <p>
       "There’s a star for staying within par, one for taking no hints, and one for no wrong guesses. A check is free if your notebook already shows that it’s wrong."
     </p>
+    <p>
+      <b>"Doubt. "</b>
+      "A pair of feet is certain if every drawing that fits your notebook joins it, directly or through others, and ruled out if none does. The notebook counts the rest, which are in doubt, and shows how many each take settled. That’s free."
+    </p>
+    <p>
+      <b>"Hint. "</b>
+      "While you draw, it erases a thread that’s ruled out, or else draws one that’s certain, or else sets the snails for a new take. You press Listen, and the take counts. Each of those costs the star for no hints. When there’s nothing left to do, it says to press Check, which is free."
+    </p>
+    <p>
+      <b>"Race the snails. "</b>
+      "Their score, beside par, is how many takes their hints need to leave nothing in doubt. Finish with three stars, nothing in doubt and no more takes than that, and you earn a crown to keep."
+    </p>
     <details>
       <summary>"Keys"</summary>
       <shortcuts.Sheet commands={keys.commands(1)}/>
