@@ -78,13 +78,23 @@ pub fn Clues.pairs(self) -> Pairs {
   pairs
 }
 
+fn Clues.choice_count(self) -> Int { @choices.sum(choices => choices.size) }
+
 // How many pairs each take took out of doubt. Before the original, they're all in doubt.
 pub fn settled_by_each(original: [Int], takes: [Take]) -> List<Int> {
   var clues = Clues(original), settled = List<Int>()
   var before = clues.pairs().in_doubt.size
   for heard in takes {
+    choices_before = clues.choice_count()
     clues.hear(heard)
-    after = clues.pairs().in_doubt.size
+
+    // Most of a long notebook's takes rule out nothing, so there's no need to count again.
+    after = if clues.choice_count() == choices_before {
+      before
+    } else {
+      clues.pairs().in_doubt.size
+    }
+
     settled.push(before - after)
     before = after
   }

@@ -94,10 +94,16 @@ test "the pairs are those that trying every drawing gives" (
 ) {
   var game = Game(five_feet(bits, stumble) else return)
   expect game.clues().pairs() == pairs_by_trying_all(game)
+  var in_doubt: List<Int> = [10, pairs_by_trying_all(game).in_doubt.size]
   for holds in plan {
     make_move(edit game, :listen(holds))
-    expect game.clues().pairs() == pairs_by_trying_all(game)
+    expected = pairs_by_trying_all(game)
+    expect game.clues().pairs() == expected
+    if game.takes.size == in_doubt.size { in_doubt.push(expected.in_doubt.size) }
   }
+
+  expect settled_by_each(game.puzzle.times, game.clues().takes)
+    == List.filled_by(game.takes.size, number => in_doubt[number] - in_doubt[number + 1])
 }
 
 test "no notebook misleads about a wild centipede" (number: WildNumber, plan: Plan) {
