@@ -30,7 +30,9 @@ view Crown() {
     <div>
       if @missed.is_empty() {
         <b>"Crown earned"</b>
-        <p>"Three stars, nothing in doubt, and no more takes than the snails’ {session.snails_score}."</p>
+        <p>
+          "Three stars, nothing in doubt, and no more takes than the snails’ {session.snails_score}."
+        </p>
       } else {
         <b>"Crown missed"</b>
         for term in @missed { <p>{shortfall(term)}</p> }
@@ -43,7 +45,8 @@ fn shortfall(term: Term) -> Text {
   match term {
     :three_stars => "It needs all three stars."
     :no_doubt => "{session.pairs_in_doubt.with_noun("pair was", "pairs were")} left in doubt."
-    :snails_pace => "It took too many takes: {session.game.takes_used()}, to the snails’ {session.snails_score}."
+    :snails_pace =>
+      "It took too many takes: {session.game.takes_used()}, to the snails’ {session.snails_score}."
   }
 }
 

@@ -12,7 +12,9 @@ pub view DrawingPanel() {
       <Icon name={icons.check}/>"Check"
     </button>
   </header>
-  if not session.game.was_hinted { <p>"A hint costs a star, unless it just says to press Check."</p> }
+  if not session.game.was_hinted {
+    <p>"A hint costs a star, unless it just says to press Check."</p>
+  }
   <div class="links" tabindex="-1">
     if session.threads.is_empty() {
       <p>

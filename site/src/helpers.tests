@@ -50,11 +50,16 @@ pub fn draw(tab: BrowserTab, pairs: Str) {
 pub fn hear(tab: BrowserTab, plan: Str) {
   for held in read_takes(plan) {
     while tab.count(css(".snail")) > 0 {
-      tab.click(tab.name_of(css(".sliders label:first-child input")).replace("Ticks to hold", "Hold"))
+      tab.click(
+        tab.name_of(css(".sliders label:first-child input")).replace("Ticks to hold", "Hold")
+      )
     }
 
     for hold in held { tab.click("Hold {letter(hold.foot)}") }
-    for hold in held { tab.type("Ticks to hold {letter(hold.foot)}", "{hold.ticks}") }
+    for hold in held {
+      tab.type("Ticks to hold {letter(hold.foot)}", "{hold.ticks}")
+    }
+
     for label in ["Listen", "Stop"] { tab.click(label) }
   }
 }

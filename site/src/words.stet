@@ -58,7 +58,8 @@ pub fn hint_sentence(hint: Hint, pairs_in_doubt: Int) -> Text {
     :erase(link) => "The snails erased “{link_sentence(link)}”, since no drawing that fits your notebook joins those two."
     :draw(link) => "The snails drew “{link_sentence(link)}”, since every drawing that fits your notebook joins those two, directly or through others."
     :listen(holds) => "With {doubt_count(pairs_in_doubt)}, the snails hold {holds_phrase(holds)} to find out more. Press Listen."
-    :check => "Nothing’s in doubt, and your threads join just the pairs that are certain. Press Check."
+    :check =>
+      "Nothing’s in doubt, and your threads join just the pairs that are certain. Press Check."
   }
 }
 
@@ -89,8 +90,14 @@ pub fn loss_report(losses: [Loss]) -> Text {
     sentences.push("The record of {owners(stars)} best stars was lost.")
   }
 
-  if crowns.size == 1 { sentences.push("The record of {owners(crowns)} crown was lost.") }
-  if crowns.size > 1 { sentences.push("The record of {owners(crowns)} crowns was lost.") }
+  if crowns.size == 1 {
+    sentences.push("The record of {owners(crowns)} crown was lost.")
+  }
+
+  if crowns.size > 1 {
+    sentences.push("The record of {owners(crowns)} crowns was lost.")
+  }
+
   other = if games.size + stars.size + crowns.size > 0 { "other " } else { "" }
   if unnamed == 1 {
     sentences.push("One {other}centipede’s game was lost, with any stars or crown.")
