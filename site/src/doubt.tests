@@ -33,8 +33,8 @@ test "each take is credited with the pairs that it settled" {
 
 fn all_pairs(feet: Size) -> List<Link> {
   var pairs = List<Link>()
-  for leader in 0..feet {
-    for follower in leader + 1..feet { pairs.push(Link { leader, follower }) }
+  for follower in 0..feet {
+    for leader in 0..follower { pairs.push(Link { leader, follower }) }
   }
 
   pairs
