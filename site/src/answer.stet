@@ -4,6 +4,7 @@ import ./timing { Foot, Link }
 // Whether the follower waits for the leader, either directly or through other feet.
 pub fn waits_for(links: [Link], follower: Foot, leader: Foot) -> Bool {
   claim result == has_chain(links, follower, leader)
+  decreases follower
 
   for link in links {
     if link.follower != follower { continue }

@@ -1,7 +1,10 @@
 // Proofs that what's certain, ruled out and in doubt is just what trying every drawing would show.
 // None of this is built into the page.
-import ./answer { has_chain }
+import ./answer { chain_runs_tailward, has_chain }
 import ./doubt { Clues, fits_foot, is_part, only_own_links_matter }
+import ./evidence { Take, explains, explains_foot }
+import ./fairness { only_drawn_followers_are_late }
+import ./holds { Hold }
 import ./timing { Foot, Link }
 
 // Every drawing that fits joins a certain pair, and none joins one that's ruled out.
@@ -27,6 +30,63 @@ pub proof fn doubt_is_real(clues: Clues, pair: Link) {
   extreme_fits(clues, pair.leader, false, fewest)
   extreme_follows(clues, pair.leader, true, most, pair.follower)
   extreme_follows(clues, pair.leader, false, fewest, pair.follower)
+}
+
+// Holding a foot for the whole fill settles every pair that it leads. So while a pair is in doubt,
+// there's a take left to try.
+pub proof fn long_hold_settles(clues: Clues, pair: Link, heard: Take, ticks: Int) {
+  require can_be_drawn(clues) and clues.takes.has(heard)
+  require ticks >= 1 and every time in clues.original { 0 <= time <= ticks }
+  require heard.holds == [Hold { foot: pair.leader, ticks }]
+  claim not clues.is_in_doubt(pair)
+
+  if clues.is_in_doubt(pair) {
+    doubt_is_real(clues, pair)
+    most = extreme(clues, pair.leader, true, clues.original.size)
+    fewest = extreme(clues, pair.leader, false, clues.original.size)
+
+    // By the one drawing the follower is on time, and by the other it strikes after the fill's end.
+    only_drawn_followers_are_late(fewest, clues.original, heard, pair.leader, pair.follower)
+    held_foot_is_late(most, clues.original, heard, pair.leader, ticks)
+    followers_strike_later(most, clues.original, heard, pair.follower, pair.leader)
+  }
+}
+
+proof fn held_foot_is_late(drawing: [Link], original: [Int], heard: Take, foot: Foot, ticks: Int) {
+  require explains(drawing, original, heard) and foot < original.size
+  require ticks >= 1 and heard.holds == [Hold { foot, ticks }]
+  claim heard.times[foot] == original[foot] + ticks
+
+  prove explains_foot(drawing, original, heard, foot)
+  prove every link in drawing {
+    if link.follower == foot { heard.times[link.leader] == original[link.leader] }
+  } by {
+    if has_chain(drawing, link.leader, foot) { chain_runs_tailward(drawing, link.leader, foot) }
+    only_drawn_followers_are_late(drawing, original, heard, foot, link.leader)
+  }
+}
+
+proof fn followers_strike_later(
+  drawing: [Link],
+  original: [Int],
+  heard: Take,
+  foot: Foot,
+  leader: Foot,
+) {
+  require explains(drawing, original, heard)
+    and foot < original.size
+    and has_chain(drawing, foot, leader)
+  claim leader < foot and heard.times[leader] < heard.times[foot]
+  decreases foot
+
+  prove explains_foot(drawing, original, heard, foot)
+  prove every link in drawing {
+    if link.follower == foot and has_chain(drawing, link.leader, leader) {
+      leader < foot and heard.times[leader] < heard.times[link.leader]
+    }
+  } by {
+    followers_strike_later(drawing, original, heard, link.leader, leader)
+  }
 }
 
 pub spec fn can_be_drawn(clues: Clues) -> Bool {

@@ -60,7 +60,7 @@ pub proof fn long_hold_objects(puzzle: Puzzle, drawing: [Link], link: Link, hear
   }
 }
 
-proof fn only_drawn_followers_are_late(
+pub proof fn only_drawn_followers_are_late(
   drawing: [Link],
   original: [Int],
   heard: Take,

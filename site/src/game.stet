@@ -1,13 +1,18 @@
 // One go at one centipede: listen and draw, then tune, then roll.
 import json { Json }
 import ./answer { find_mistake, implies }
-import ./doubt { Clues }
+import ./certainty { one_drawing_is_enough }
+import ./doubt { Clues, pairs_among }
 import ./evidence { Objection, Take, explains, objections }
-import ./fairness { long_hold_objects }
+import ./fairness { long_hold_objects, no_take_objects_to_a_right_drawing }
+import ./guidance {
+  is_sound, misdrawn, next_hint_is_sound, one_less_misdrawn, one_less_unheard, unheard,
+}
 import ./hints { Hint, next_hint }
 import ./holds { Hold, Holds, held_pauses }
 import ./puzzle { Puzzle }
 import ./roll { is_even, is_roll }
+import ./snails { are_real, repertoire }
 import ./timing { Foot, Link, keeps_time, strike_times, timing_is_unique, timing_of }
 import ./tuning { Tuning, distance }
 
@@ -81,8 +86,22 @@ pub fn Game.heard(self, take_number: Size) -> Take {
 
 // All that the player has heard.
 pub fn Game.clues(self) -> Clues {
+  claim result.original == @puzzle.times and result.takes.size == @takes.size
+  claim every number, heard in result.takes {
+    heard.holds == @takes[number] and heard.times == @puzzle.play(heard.holds)
+  }
+
+  // The centipede's own links are among the drawings that fit, so nothing settled can be wrong.
+  claim result.allow(@puzzle.links) and are_real(result)
+
   var clues = Clues(@puzzle.times)
-  for number in 0..@takes.size { clues.hear(@heard(number)) }
+  for number in 0..@takes.size {
+    heard = @heard(number)
+    proof no_take_objects_to_a_right_drawing(@puzzle, @puzzle.links, heard)
+    clues.hear(heard)
+  }
+
+  proof one_drawing_is_enough(clues, @puzzle.links)
   clues
 }
 
@@ -163,11 +182,57 @@ pub fn Game.check(edit self) -> Verdict {
 // Returns none once the drawing is done. Setting the snails is left to the caller, since their
 // places aren't part of a game.
 pub fn Game.follow_drawing_hint(edit self) -> Hint? {
+  claim (result is none) == @is_mapped
+  claim identical(self, Game { ..old self, drawing: @drawing, was_hinted: @was_hinted })
+  claim @was_hinted == (old @was_hinted or result is some(:erase(_) | :draw(_) | :listen(_)))
+  claim if result is some(hint) { is_sound(hint, @puzzle, @takes, old @drawing) }
+  claim if result is some(:erase(link) | :draw(link)) {
+    every other: Link {
+      @drawing.has(other) == ((old @drawing).has(other) != (other == link))
+    }
+  } else {
+    @drawing == old @drawing
+  }
+
   if @is_mapped { return none }
-  hint = next_hint(@clues(), @drawing)
+  clues = @clues()
+  hint = next_hint(clues, @drawing)
+  proof next_hint_is_sound(hint, @puzzle, @takes, @drawing, clues)
   if hint is :erase(link) | :draw(link) { @toggle_link(link) }
   if hint is not :check { @was_hinted = true }
   hint
+}
+
+// From any notebook and any threads, following hints ends, and it ends in a right drawing with no
+// new wrong guess. The page never calls this. It's here for its claims.
+pub fn checked_after_hints(take game: Game) -> Game {
+  require not game.is_mapped
+  claim terminates
+  claim result.is_mapped and result.was_refuted == old game.was_refuted
+
+  puzzle = copy game.puzzle
+  (takes, pairs) = (repertoire(puzzle.times), pairs_among(puzzle.feet()))
+  loop {
+    invariant game.puzzle == puzzle
+      and not game.is_mapped
+      and game.was_refuted == old game.was_refuted
+    decreases (unheard(takes, game.takes), misdrawn(pairs, puzzle.links, game.drawing))
+
+    spec before = game
+    match game.follow_drawing_hint() {
+      some(:listen(holds)) => {
+        game.listen(Holds.repeating(puzzle.patience, holds))
+        proof one_less_unheard(takes, before.takes, holds)
+      }
+      some(:erase(link) | :draw(link)) => {
+        proof one_less_misdrawn(pairs, puzzle.links, before.drawing, game.drawing, link)
+      }
+      else => {
+        _ = game.check()
+        return game
+      }
+    }
+  }
 }
 
 pub fn Game.set_pause(edit self, foot: Foot, pause: Int) {
