@@ -66,6 +66,14 @@ pub fn Progress.has_crowns_to_judge(self) -> Bool {
 
 // Writes down the crowns that so far rest on their games alone, so that they can outlast them.
 pub fn Progress.judge_crowns(edit self) {
+  claim identical(self, Progress { ..old self, entries: @entries })
+    and @entries.size == old @entries.size
+  claim every at, entry in old @entries {
+    @entries[at] == entry or @entries[at] == Entry { ..entry, has_crown: entry.is_crowned() }
+  }
+
+  claim not @has_crowns_to_judge()
+
   for edit entry in @entries {
     if entry.is_due(@level, @last_wild) { entry.has_crown = entry.is_crowned() }
   }
@@ -81,6 +89,11 @@ pub fn Progress.record(edit self, level: Level, before: Game, after: Game) -> Bo
   claim @best_stars(level) >= old @best_stars(level)
   claim every entry in old @entries { entry.level == level or @entries.has(entry) }
   claim @losses == old @losses
+
+  // A crown is never lost either, and comes only from a game that earns it.
+  claim if result {
+    @has_crown(level) == (old @has_crown(level) or earns_crown(after, level.par()))
+  }
 
   if @game_at(level) != before { return false }
   best_stars = max(@best_stars(level), after.stars(level.par()).size)
