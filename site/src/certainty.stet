@@ -14,6 +14,8 @@ pub proof fn settled_pairs_are_never_wrong(clues: Clues, drawing: List<Link>, pa
   claim if clues.rule_out(pair) { not has_chain(drawing, pair.follower, pair.leader) }
 
   no_drawing_goes_further(clues, drawing, pair.follower, pair.leader, true)
+
+  // Nor does any drawing have fewer feet waiting than the one with the fewest.
   no_drawing_goes_further(clues, drawing, pair.follower, pair.leader, false)
 }
 
@@ -29,6 +31,8 @@ pub proof fn doubt_is_real(clues: Clues, pair: Link) {
   extreme_fits(clues, pair.leader, true, most)
   extreme_fits(clues, pair.leader, false, fewest)
   extreme_follows(clues, pair.leader, true, most, pair.follower)
+
+  // The pair isn't certain, so the drawing with the fewest feet waiting leaves it apart.
   extreme_follows(clues, pair.leader, false, fewest, pair.follower)
 }
 
@@ -57,7 +61,6 @@ proof fn held_foot_is_late(drawing: [Link], original: [Int], heard: Take, foot: 
   require ticks >= 1 and heard.holds == [Hold { foot, ticks }]
   claim heard.times[foot] == original[foot] + ticks
 
-  prove explains_foot(drawing, original, heard, foot)
   prove every link in drawing {
     if link.follower == foot { heard.times[link.leader] == original[link.leader] }
   } by {
@@ -79,7 +82,6 @@ proof fn followers_strike_later(
   claim leader < foot and heard.times[leader] < heard.times[foot]
   decreases foot
 
-  prove explains_foot(drawing, original, heard, foot)
   prove every link in drawing {
     if link.follower == foot and has_chain(drawing, link.leader, leader) {
       leader < foot and heard.times[leader] < heard.times[link.leader]
@@ -96,10 +98,6 @@ pub spec fn can_be_drawn(clues: Clues) -> Bool {
 pub proof fn one_drawing_is_enough(clues: Clues, drawing: List<Link>) {
   require clues.allow(drawing)
   claim can_be_drawn(clues)
-
-  prove every foot in 0..clues.choices.size {
-    fits_foot(drawing, clues.original, clues.takes, foot)
-  }
 }
 
 proof fn no_drawing_goes_further(
@@ -116,7 +114,6 @@ proof fn no_drawing_goes_further(
 
   decreases foot
 
-  prove fits_foot(drawing, clues.original, clues.takes, foot)
   prove every link in drawing {
     if link.follower == foot and has_chain(drawing, link.leader, leader) == is_wanted {
       clues.follows(link.leader, leader, is_wanted) == is_wanted

@@ -96,20 +96,7 @@ pub fn Clues.hear(edit self, heard: Take) {
   require heard.times.size == @original.size
   claim @original == old @original and @takes == old @takes + [heard]
 
-  for foot in 0..@original.size {
-    invariant @original == old @original
-      and @takes == old @takes
-      and @choices.size == @original.size
-    invariant every other, choices in @choices {
-      if other < foot {
-        are_all_that_fit(choices, @original, @takes + [heard], other)
-      } else {
-        are_all_that_fit(choices, @original, @takes, other)
-      }
-    }
-
-    narrow(edit @choices[foot], @original, @takes, heard, foot)
-  }
+  for foot in 0..@original.size { narrow(edit @choices[foot], @original, @takes, heard, foot) }
 
   @takes.push(heard)
 }

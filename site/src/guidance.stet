@@ -35,7 +35,6 @@ pub proof fn next_hint_is_sound(
   require every number, holds in takes { clues.takes[number].holds == holds }
   claim is_sound(hint, puzzle, takes, drawing)
 
-  prove patience_for(puzzle.times) == puzzle.patience
   prove every pair: Link {
     if pair.follower < puzzle.feet() and not clues.is_in_doubt(pair) {
       clues.is_certain(pair) == has_chain(puzzle.links, pair.follower, pair.leader)

@@ -102,8 +102,6 @@ fn worth_trying(clues: Clues) -> List<List<Hold>> {
   // This take would have settled the first pair, so it can't have been heard.
   spec pair = in_doubt[0]
   spec decisive = long_hold(pair.leader, clues.original)
-  prove clues.is_in_doubt(pair) and pair.follower < clues.original.size
-  prove repertoire(clues.original).has(decisive)
   prove if are_real(clues) { takes.has(decisive) } by {
     prove every heard in clues.takes { heard.holds != decisive } by {
       if heard.holds == decisive { long_hold_settles(clues, pair, heard, decisive[0].ticks) }
