@@ -10,7 +10,7 @@ There are seven centipedes to learn from, and 9,999 wild ones that are called up
 
     stet run --watch      # serves the page
     stet test             # add --browser for the one test that plays real Web Audio
-    stet test --scripts   # also records the built page's sound, which needs Python and Chromium
+    stet test --scripts   # also records and times the built page, which needs Python and Chromium
     stet prove
     stet release          # writes the site to site/dist
 
@@ -29,7 +29,7 @@ It's written in Stet, whose pages are experimental. It has only been tried in Ch
 
 In 1 and 2 it takes the follower nearest the head, and then the leader nearest that follower. Steps 1 to 3 cost the star for no hints, and step 4 is free. A hint drops a half-drawn thread, and is saved or dropped like any move.
 
-**The snails' score,** beside par, is the number of takes that following hints uses, from a fresh game until nothing's in doubt.
+**The snails' score,** beside par, is the number of takes that following hints uses, from a fresh game until nothing's in doubt. To choose a take, the snails imagine 24 centipedes that fit the notebook, and try the one that tells the most of them apart. They score 2, 2, 2, 2, 3, 3 and 4 on the band, and average 3.35 on Wild Nos. 1 to 100.
 
 **A crown** goes to a finished game that has three stars, left nothing in doubt, and used no more takes than the snails' score. The finish says which of those were missed. The lineup shows a crown beside the stars, and it's kept as they are. A finished game in an older save has its crown if it meets the terms.
 
@@ -43,14 +43,18 @@ In 1 and 2 it takes the follower nearest the head, and then the leader nearest t
 | One or two feet are held at a time. | Every take holds at most two of this centipede's feet, for no more ticks in all than its fill lasts (or 2, if that's more). That goes for the player's takes, the ones that the centipede adds and the ones in a save. A take can be set up again exactly (holds.stet, puzzle.stet, game.stet). | That the snails have this centipede's limit and sit on its feet is checked at every Listen, and the proof relies on that. How a slider shares out the ticks, and that a repeated take is recognized, are tested. |
 | Links that can never affect the timing aren't required. | A drawing is accepted just when it joins the same feet, directly or through others (answer.stet, game.stet). An accepted drawing gives what the page plays, whichever feet are held. A refused one differs from it, in the original or in a take that the player may try (fairness.stet). A link counts as idle just when an answer can do without it (dotted.stet). | That the idle links are the ones that are drawn dotted. |
 | The evidence is honest. | The take that a check names does object to the drawing, and no take objects to a right drawing. A check adds a take and costs a star only if the drawing is wrong and fitted every earlier take (evidence.stet, fairness.stet, game.stet). | The foot and the numbers that an objection gives, and that the page replays the named take. |
+| What's in doubt is never wrong. | A pair is certain just when every drawing that fits the notebook joins it, and ruled out just when none does. Each other pair is counted once. This is worked out from the takes alone, which the centipede's own links always fit (doubt.stet, certainty.stet, game.stet). | How many pairs each take settled, and that the page shows these numbers. They're compared with trying every drawing, on centipedes with five feet. |
+| A drawing hint is never wrong, and hints end in a right drawing. | A hint is the first of the four steps that applies, on the pair that comes first. It erases only a pair that isn't really joined, draws only one that is, sets only a new take within the limits, and says to press Check only of a right drawing. All but that last cost the star. From any notebook and any threads, following hints ends, and Check then accepts with no new wrong guess (hints.stet, snails.stet, guidance.stet, game.stet). | That the page moves the snails, the caption's words, and that a hint comes into view. A hint is given only the takes and the threads, and a test checks that two centipedes that sound alike get the same one. |
+| The snails' score is a fair target. | Nothing. | That it's the number of takes that hints use, and within par, on the band and Wild Nos. 1 to 100, and that those wild ones average 4 at most. test/speed.py checks that opening and hints take under half a second, on six centipedes with ten feet. |
 | The even roll can always be reached. | After a right drawing, every even roll wins and nothing else does (roll.stet, game.stet). Until it's won, a change is allowed just when the pause is from 1 to 9 and no more pauses are changed than the puzzle's cure needs, and it leaves the other pauses alone. From any such position there's a hint, which is an allowed change, and taking hints ends on an even roll (tuning.stet, game.stet). | That a puzzle's cure is even is checked each time one is made. A test makes all seven and all 9,999, so each passes that check and each search ends. |
 | Stars are earned. | A finished game has a star just when it's within the par that it's given, had no wrong guess, or had no hint (game.stet). Recording a game never lowers its centipede's best stars, or touches another's save (progress.stet). | Looking up the best stars, each centipede's par, and that its links can be known within par. The last is tested for the seven, and for a sample of the wild ones. |
+| A crown is earned, and kept. | A game earns one just when it has three stars, has nothing in doubt, and used no more takes than the snails' score. Recording a game gives its centipede a crown just when it had one or that game earns one. Writing down an older save's crowns changes nothing else in it (crown.stet, progress.stet). | Looking up a crown, judging an older save's game, and what the finish and the lineup show. |
 | A save brings back the same game. | Even a forged save can't break the limits on takes and pauses, or get past a wrong drawing. Restoring a save forgives no guess or hint that it records (game.stet), though someone who edits theirs can give themselves stars. | That a game comes back exactly, after generated moves and in two tabs. A save names its puzzle only by name or number, so a test pins every puzzle. |
-| Damage to one centipede's save costs no other anything. | Once a damaged save's parts have been read, every whole entry is kept as it was, ahead of any damaged one. A damaged entry whose name no other has keeps its game or its stars, if those were read (progress.stet). | Reading the parts from the text, looking an entry up, that the page does this whenever it meets damage, and that the damaged text is kept first. |
-| Nothing is dropped as unreadable without a word. | Of the parts that were read, each missing game or best is recorded as a loss: by name if no other entry has that name, and in a count if the name can't be read. Entries that can't be read at all are recorded as a loss of everything. If every entry is whole, no loss is added. A move or a change of centipede keeps the losses, and Dismiss clears only those that it's given (progress.stet). | The notice's words, that it's an alert that fits a phone, and that Dismiss is given the losses that were shown. It hasn't been tried with a real screen reader. |
+| Damage to one centipede's save costs no other anything. | Once a damaged save's parts have been read, every whole entry is kept as it was, ahead of any damaged one. A damaged entry whose name no other has keeps its game, its stars or its crown, if those were read (progress.stet). | Reading the parts from the text, looking an entry up, that the page does this whenever it meets damage, and that the damaged text is kept first. |
+| Nothing is dropped as unreadable without a word. | Of the parts that were read, each unreadable game, best or crown is recorded as a loss: by name if no other entry has that name, and in a count if the name can't be read. Entries that can't be read at all are recorded as a loss of everything. If every entry is whole, no loss is added. A move or a change of centipede keeps the losses, and Dismiss clears only those that it's given (progress.stet). | The notice's words, that it's an alert that fits a phone, and that Dismiss is given the losses that were shown. It hasn't been tried with a real screen reader. |
 | One tab doesn't undo another's work. | A move is accepted just when it was made in the game that's saved, and otherwise the save is left alone (progress.stet). | Looking up the saved game, that every move is saved this way, that the screen then shows the saved game, and that a dropped move shows and plays nothing of itself. A browser can still lose one of two saves that are made within a few milliseconds. |
 
-The proofs are about calls that return, so they don't rule out a panic. `stet prove` says that it assumes `held_pauses`, `Puzzle.play`, `Game.heard`, `Game.objections_from` and `Progress.game_at` return, since claims call them.
+The proofs are about calls that return, so they don't rule out a panic. `stet prove` says that it assumes that some functions return, such as `Puzzle.play`, `Progress.game_at` and `snails_score`, since claims call them.
 
 Nothing is proved about the views, the gestures, the browser's storage, the synthesizer, or session.stet and player.stet, which pass the rules their values. Page tests read back the score, the notebook, the threads, the captions and the notes that are played. test/sound.py records the built page in Chromium, and checks when each beat sounds and in which ear. Nobody has judged the drums' tone: their timing and loudness have been measured, but nobody has listened to them.
 
@@ -62,6 +66,8 @@ Nothing is proved about the views, the gestures, the browser's storage, the synt
 - An even roll has one foot on each beat and equal gaps, in any order and at any speed. The gold lines mark one such roll.
 - There's a star for staying within par, one for no wrong guesses and one for no hints. Replaying a take is free, and so is checking a drawing that the notebook already contradicts. A take that the centipede adds counts toward par.
 - Stars are for the game since the last Start over, so a player may earn them from memory.
+- The original is a take too, so it shows how many pairs it settled. So does a take that the centipede adds.
+- Hint is a button beside Check, which Tab and Enter reach. It has no key of its own, since a slip would cost a star.
 - "Another", and "Next centipede" after the band, may draw any wild centipede from 1 to 9999.
 - Progress is saved, but the sound switches and the snails' places aren't.
 - A tab follows another tab's moves on the same centipede, and drops its own snails and half-drawn thread when it does. A move made before it has caught up is dropped too, and says nothing of itself.
@@ -69,7 +75,8 @@ Nothing is proved about the views, the gestures, the browser's storage, the synt
 
 ## When a save is damaged
 
-- Each centipede's save stands alone. One whose game can't be read starts afresh, and keeps its best stars. If only its best stars can't be read, it keeps its game, and the stars that this game has earned.
+- Each centipede's save stands alone. One whose game can't be read starts afresh, and keeps its best stars and its crown. If only its stars' or its crown's record can't be read, it keeps its game, and what this game has earned.
+- An entry with no record of a crown is taken for an older one, and brings no notice. Its game is judged, and the record written, when it first shows in the lineup. So an older wild game that's damaged before it's been called up again loses a crown that was never shown.
 - An entry is dropped and counted if its name can't be read, or if it's damaged and has the name of another that's kept.
 - If the page can't read which centipede was open, it opens Pip, and if it can't read the last wild number, that's 1. Neither brings a notice. A page that's already open stays on its centipede.
 - If the text isn't JSON, as when it's cut short or a quote is missing anywhere in it, everything starts afresh. Every game does if the list of entries can't be read.
