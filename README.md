@@ -29,7 +29,7 @@ It's written in Stet, whose pages are experimental. It has only been tried in Ch
 
 In 1 and 2 it takes the follower nearest the head, and then the leader nearest that follower. Steps 1 to 3 cost the star for no hints, and step 4 is free. A hint drops a half-drawn thread, and is saved or dropped like any move.
 
-**The snails' score,** beside par, is the number of takes that following hints uses, from a fresh game until nothing's in doubt. To choose a take, the snails imagine 24 centipedes that fit the notebook, and try the one that tells the most of them apart. They score 2, 2, 2, 2, 3, 3 and 4 on the band, and average 3.35 on Wild Nos. 1 to 100.
+**The snails' score,** beside par, is the number of takes that following hints uses, from a fresh game until nothing's in doubt. The snails imagine 24 centipedes that fit the notebook, and choose the take that tells the most of them apart. They score 2, 2, 2, 2, 3, 3 and 4 on the band, and average 3.35 on Wild Nos. 1 to 100.
 
 **A crown** goes to a finished game that has three stars, left nothing in doubt, and used no more takes than the snails' score. The finish says which of those were missed. The lineup shows a crown beside the stars, and it's kept as they are. A finished game in an older save has its crown if it meets the terms.
 
@@ -45,7 +45,7 @@ In 1 and 2 it takes the follower nearest the head, and then the leader nearest t
 | The evidence is honest. | The take that a check names does object to the drawing, and no take objects to a right drawing. A check adds a take and costs a star only if the drawing is wrong and fitted every earlier take (evidence.stet, fairness.stet, game.stet). | The foot and the numbers that an objection gives, and that the page replays the named take. |
 | What's in doubt is never wrong. | A pair is certain just when every drawing that fits the notebook joins it, and ruled out just when none does. Each other pair is counted once. This is worked out from the takes alone, which the centipede's own links always fit (doubt.stet, certainty.stet, game.stet). | How many pairs each take settled, and that the page shows these numbers. They're compared with trying every drawing, on centipedes with five feet. |
 | A drawing hint is never wrong, and hints end in a right drawing. | A hint is the first of the four steps that applies, on the pair that comes first. It erases only a pair that isn't really joined, draws only one that is, sets only a new take within the limits, and says to press Check only of a right drawing. All but that last cost the star. From any notebook and any threads, following hints ends, and Check then accepts with no new wrong guess (hints.stet, snails.stet, guidance.stet, game.stet). | That the page moves the snails, the caption's words, and that a hint comes into view. A hint is given only the takes and the threads, and a test checks that two centipedes that sound alike get the same one. |
-| The snails' score is a fair target. | Nothing. | That it's the number of takes that hints use, and within par, on the band and Wild Nos. 1 to 100, and that those wild ones average 4 at most. test/speed.py checks that opening and hints take under half a second, on six centipedes with ten feet. |
+| The snails' score is a fair target. | Nothing. | That it's the number of takes that hints use, and within par, on the band and Wild Nos. 1 to 100, and that those wild ones average 4 at most. test/speed.py checks that opening and hints take under half a second, on six centipedes with ten feet. A notebook of about a thousand takes or more is slower than that. |
 | The even roll can always be reached. | After a right drawing, every even roll wins and nothing else does (roll.stet, game.stet). Until it's won, a change is allowed just when the pause is from 1 to 9 and no more pauses are changed than the puzzle's cure needs, and it leaves the other pauses alone. From any such position there's a hint, which is an allowed change, and taking hints ends on an even roll (tuning.stet, game.stet). | That a puzzle's cure is even is checked each time one is made. A test makes all seven and all 9,999, so each passes that check and each search ends. |
 | Stars are earned. | A finished game has a star just when it's within the par that it's given, had no wrong guess, or had no hint (game.stet). Recording a game never lowers its centipede's best stars, or touches another's save (progress.stet). | Looking up the best stars, each centipede's par, and that its links can be known within par. The last is tested for the seven, and for a sample of the wild ones. |
 | A crown is earned, and kept. | A game earns one just when it has three stars, has nothing in doubt, and used no more takes than the snails' score. Recording a game gives its centipede a crown just when it had one or that game earns one. Writing down an older save's crowns changes nothing else in it (crown.stet, progress.stet). | Looking up a crown, judging an older save's game, and what the finish and the lineup show. |
