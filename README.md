@@ -33,6 +33,18 @@ In 1 and 2 it takes the follower nearest the head, and then the leader nearest t
 
 **A crown** goes to a finished game that has three stars, left nothing in doubt, and used no more takes than the snails' score. The finish says which of those were missed. The lineup shows a crown beside the stars, and it's kept as they are. A finished game in an older save has its crown if it meets the terms.
 
+## Undo
+
+**Undo,** beside the caption under the centipede, takes back the latest change to the threads or the pauses that hasn't yet been taken back, and the caption says what that was. One change is a thread drawn or erased, one press of − or +, "Put pauses back", or what one Hint did to the threads or pauses. There's no limit on steps, and no Redo.
+
+- It drops a half-drawn thread too.
+- It takes back nothing else. Takes stay in the notebook, the snails stay where they are, and a wrong guess or a hint still costs its star.
+- Its result is saved, but the steps aren't. A reload, Start over, opening another centipede and a right Check each clear them.
+- It never takes back another tab's work. The steps are cleared when another tab changes this centipede's threads or pauses, gets its drawing right or starts it over. They're kept if that tab only adds a take or loses a star.
+- With nothing to take back, the button is disabled. Once the roll is even, there's no Undo.
+- Ctrl+Z (Cmd+Z on a Mac) does the same as the button, except in the Wild No. box or while a dialog is open. Holding it down takes back just one change.
+- Taking back a pause stops the fill, as changing one does. Taking back a thread lets it play on.
+
 ## The rules that it keeps
 
 | Rule | What's proved | What's only tested, or checked as it runs |
