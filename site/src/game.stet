@@ -299,6 +299,29 @@ pub fn phase_after_hints(take game: Game) -> Phase {
   }
 }
 
+// The part of a game that the player is working on.
+pub type Draft = threads(drawing: List<Link>) | pauses(tuning: Tuning)
+
+pub fn Game.draft(self) -> Draft { if @is_mapped { :pauses(@tuning) } else { :threads(@drawing) } }
+
+pub fn Game.can_return_to(self, draft: Draft) -> Bool {
+  match draft {
+    :threads(drawing) => @phase() is :mapping and drawing.all(link => link.follower < @puzzle.feet())
+    :pauses(tuning) =>
+      @phase() is :tuning and tuning.original == @puzzle.pauses and tuning.cure == @puzzle.cure
+  }
+}
+
+// The threads come back in their order too, since that decides which take refutes a wrong guess.
+pub fn Game.return_to(edit self, draft: Draft) {
+  require @can_return_to(draft)
+
+  match draft {
+    :threads(drawing) => @drawing = drawing
+    :pauses(tuning) => @tuning = tuning
+  }
+}
+
 pub type Star = few_takes | no_guessing | no_hints
 
 pub fn Game.stars(self, par: Int) -> List<Star> {
