@@ -1,5 +1,8 @@
+.under-stage { display: flex; align-items: center; gap: 8px; }
+button { flex: none; }
 .caption {
   display: grid;
+  flex: 1;
   place-items: center;
   min-height: 1.9em;
   max-width: none;
@@ -11,4 +14,7 @@
 
 /* There's room for the longest line, so the controls below don't jump when it changes. */
 @media (max-width: 1100px) { .caption { min-height: 2.5em; } }
-@media (max-width: 600px) { .caption { min-height: 3.75em; font-size: 1rem; } }
+@media (max-width: 600px) {
+  .caption { min-height: 3.75em; font-size: 1rem; }
+  button { flex-direction: column; gap: 0; min-height: 48px; padding: 4px 8px; font-size: 0.8rem; }
+}

@@ -1,4 +1,5 @@
-// The line under the stage, which says what has just happened or what to try.
+// The line under the stage, which says what has just happened or what to try, and Undo.
+import icons { Icon }
 import ./answer { needed_links }
 import ./levels { advice }
 import ./notation { letter }
@@ -7,17 +8,24 @@ import ./session
 import ./words
 
 pub view Caption() {
-  <p
-    role="status"
-    class="caption"
-    class.wrong={session.verdict is some(:refuted(_) | :contradicted(_))}
-  >
-    match session.phase {
-      :mapping => "{mapping_caption()}"
-      :tuning => "{tuning_caption()}"
-      :rolling => "{session.level.title()} has never sounded better."
+  <div class="under-stage">
+    <p
+      role="status"
+      class="caption"
+      class.wrong={session.verdict is some(:refuted(_) | :contradicted(_))}
+    >
+      match session.phase {
+        :mapping => "{mapping_caption()}"
+        :tuning => "{tuning_caption()}"
+        :rolling => "{session.level.title()} has never sounded better."
+      }
+    </p>
+    if session.phase is not :rolling {
+      <button disabled={not session.can_undo} on.click={session.undo()}>
+        <Icon name={icons.undo}/>"Undo"
+      </button>
     }
-  </p>
+  </div>
 }
 
 fn mapping_caption() -> Text {
@@ -26,6 +34,7 @@ fn mapping_caption() -> Text {
     return "Now tap another letter to join it to {letter(foot)}, or tap {letter(foot)} again to cancel."
   }
 
+  if session.undone is some(change) { return words.undo_sentence(change, session.game) }
   if session.drawing_hint is some(hint) { return words.hint_sentence(hint, session.pairs_in_doubt) }
   match session.verdict {
     some(:contradicted(number)) => "Not yet: look at this take again. {first_objection(number)}"
@@ -50,6 +59,7 @@ fn first_objection(take_number: Size) -> Text {
 
 fn tuning_caption() -> Text {
   tuning = session.game.tuning
+  if session.undone is some(change) { return words.undo_sentence(change, session.game) }
   if session.verdict is some(:right) {
     has_idle = needed_links(session.threads) != session.threads
     aside = if has_idle { " A dotted thread is real too, but could never be heard." } else { "" }

@@ -3,6 +3,7 @@ import storage
 import ./doubt { settled_by_each }
 import ./game { Game, Verdict }
 import ./hints { Hint }
+import ./history { Change, History }
 import ./holds { Holds }
 import ./levels { Level }
 import ./music
@@ -30,10 +31,17 @@ tested claim @holds.patience == @game.puzzle.patience
 // The game on the screen is the one that a reload would bring back.
 tested claim @game == @saved.game_at(@level)
 
-// The answers to the last check and the last hint are shown until the player's next move.
+var history = History()
+pub live can_undo = not @history.steps.is_empty()
+
+// The latest step belongs to the game on the screen.
+tested claim if @history.steps.last() is some(step) { @game.can_return_to(step.before) }
+
+// The answers to the last check, hint and Undo are shown until the player's next move.
 pub var verdict: Verdict? = none
 pub var hinted: Foot? = none
 pub var drawing_hint: Hint? = none
+pub var undone: Change? = none
 
 pub live feet = @game.puzzle.feet()
 pub live phase = @game.phase()
@@ -107,18 +115,21 @@ fn catch_up() {
 fn begin(next: Game) {
   interrupt()
   pen.cancel()
+  @history = History()
   @game = next
   @holds = Holds(next.puzzle.patience)
 }
 
 // Saves the game that a move leads to, and shows it. If another tab has moved first, the slot calls
 // `catch_up` and this returns false. The move is then dropped, since the player chose it without
-// seeing that game.
-fn advance(next: Game) -> Bool {
+// seeing that game. `change` is what Undo would take back, if anything.
+fn advance(next: Game, change: Change? = none) -> Bool {
   (played_level, shown) = (@level, @game)
   is_recorded = change_save(it => it.record(played_level, shown, next))
-  if is_recorded { @game = next }
-  is_recorded
+  if not is_recorded { return false }
+  @history.record(shown, next, change)
+  @game = next
+  true
 }
 
 pub fn toggle_hold(foot: Foot) {
@@ -138,10 +149,10 @@ pub fn replay(number: Size) {
 }
 
 pub fn toggle_link(link: Link) {
-  (@verdict, @drawing_hint) = (none, none)
+  clear_answers()
   var next = copy @game
   next.toggle_link(link)
-  _ = advance(next)
+  _ = advance(next, change: :thread(link))
 }
 
 pub fn check() {
@@ -160,7 +171,8 @@ pub fn follow_drawing_hint() {
   interrupt()
   var next = copy @game
   hint = next.follow_drawing_hint()
-  if not advance(next) { return }
+  change: Change? = if hint is some(:erase(link) | :draw(link)) { :thread(link) } else { none }
+  if not advance(next, change: change) { return }
   if hint is some(:listen(held)) { @holds = Holds.repeating(@game.puzzle.patience, held) }
   @drawing_hint = hint
 }
@@ -169,29 +181,40 @@ pub fn nudge_pause(foot: Foot, ticks: Int) {
   interrupt()
   var next = copy @game
   next.set_pause(foot, next.tuning.pauses[foot] + ticks)
-  if advance(next) and @phase is :rolling { play() }
+  if advance(next, change: :pause(foot)) and @phase is :rolling { play() }
 }
 
 pub fn reset_pauses() {
   interrupt()
   var next = copy @game
   next.reset_pauses()
-  _ = advance(next)
+  _ = advance(next, change: :reset)
 }
 
 pub fn follow_hint() {
   interrupt()
   var next = copy @game
   foot = next.follow_hint()
-  if not advance(next) { return }
+  if not advance(next, change: foot.map(it => Change.pause(it))) { return }
   @hinted = foot
   if @phase is :rolling { play() }
 }
 
+pub fn undo() {
+  next = @history.undone(@game) else return
+  pen.cancel()
+
+  // The fill that's playing depends on the pauses, but not on the threads.
+  if @phase is :tuning { interrupt() } else { clear_answers() }
+  if advance(next) { @undone = @history.pop() }
+}
+
 fn interrupt() {
   player.stop()
-  (@verdict, @hinted, @drawing_hint) = (none, none, none)
+  clear_answers()
 }
+
+fn clear_answers() { (@verdict, @hinted, @drawing_hint, @undone) = (none, none, none, none) }
 
 pub fn play_or_stop() {
   if player.is_playing { player.stop() } else { play() }
@@ -200,7 +223,7 @@ pub fn play_or_stop() {
 fn play() {
   match @phase {
     :mapping => {
-      @drawing_hint = none
+      (@drawing_hint, @undone) = (none, none)
       var next = copy @game
       next.listen(@holds)
       if advance(next) {

@@ -1,6 +1,8 @@
-// Puts takes, links, objections, hints and losses into English.
+// Puts takes, links, objections, hints, undone changes and losses into English.
 import ./evidence { Objection, Take }
+import ./game { Game }
 import ./hints { Hint }
+import ./history { Change }
 import ./holds { Hold, ticks_held }
 import ./levels { Level }
 import ./notation { letter }
@@ -60,6 +62,16 @@ pub fn hint_sentence(hint: Hint, pairs_in_doubt: Int) -> Text {
     :listen(holds) => "With {doubt_count(pairs_in_doubt)}, the snails hold {holds_phrase(holds)} to find out more. Press Listen."
     :check =>
       "Nothing’s in doubt, and your threads join just the pairs that are certain. Press Check."
+  }
+}
+
+// `game` is as Undo left it.
+pub fn undo_sentence(change: Change, game: Game) -> Text {
+  match change {
+    :thread(link) if game.drawing.has(link) => "Erasing “{link_sentence(link)}” was taken back, so it’s drawn again."
+    :thread(link) => "“{link_sentence(link)}” was taken back."
+    :pause(foot) => "The change to {letter(foot)}’s pause was taken back, so it’s {game.tuning.pauses[foot]} again."
+    :reset => "“Put pauses back” was taken back, so the pauses are as you had them."
   }
 }
 

@@ -1,0 +1,162 @@
+// Undo, as a player meets it.
+import test_tabs { BrowserTab, css, open_tab, role }
+import ./helpers { SilentSpeaker, caption, draw, hear, sounding }
+import ./speaker { Speaker }
+
+with test_tabs, Speaker = SilentSpeaker {}
+
+fn click_all(tab: BrowserTab, labels: [Str]) {
+  for label in labels { tab.click(label) }
+}
+
+// As in "AB AC".
+fn threads(tab: BrowserTab) -> Text {
+  tab.texts(css(".drawn")).map(said => "{said[said.size - 1..]}{said[..1]}").join(" ")
+}
+
+fn pauses(tab: BrowserTab) -> Text { tab.texts(css(".stepper b")).join(" ") }
+
+fn mapped_mabel() -> BrowserTab {
+  tab = open_tab("/")
+  tab.click("Mabel")
+  draw(tab, "AB AC BD CD DE")
+  tab.click("Check")
+  tab
+}
+
+test "Undo takes back the threads, latest first, and says which" {
+  tab = open_tab("/")
+  expect tab.is_disabled("Undo")
+  draw(tab, "AB AC BD")
+  tab.click("Undo")
+  expect threads(tab) == "AB AC" and caption(tab) == "“D waits for B” was taken back."
+  click_all(tab, ["Undo", "Undo"])
+  expect threads(tab) == "" and tab.is_disabled("Undo")
+}
+
+test "Undo brings back threads that were erased either way, until a right Check" {
+  tab = open_tab("/")
+  draw(tab, "AB AC CD AB")
+  tab.click("Erase: D waits for C")
+  expect threads(tab) == "AC"
+  tab.click("Undo")
+  expect threads(tab) == "AC CD"
+  expect caption(tab) == "Erasing “D waits for C” was taken back, so it’s drawn again."
+  tab.click("Undo")
+  expect threads(tab) == "AB AC CD" and tab.is_enabled("Undo")
+  tab.click("Check")
+  expect caption(tab).starts_with("That’s how Pip does it!") and tab.is_disabled("Undo")
+}
+
+test "a change that was taken back never comes back" {
+  tab = open_tab("/")
+  draw(tab, "AB AC")
+  tab.click("Undo")
+  draw(tab, "CD")
+  tab.click("Undo")
+  expect threads(tab) == "AB"
+  tab.click("Undo")
+  expect threads(tab) == "" and tab.is_disabled("Undo")
+}
+
+test "Undo takes back Put pauses back and each press, and is gone once the roll is even" {
+  tab = mapped_mabel()
+  expect pauses(tab) == "2 1 6 2 2"
+  click_all(tab, ["Shorten C", "Lengthen B", "Put pauses back", "Undo"])
+  expect pauses(tab) == "2 2 5 2 2" and tab.is_visible("2 of 2 pauses changed")
+  expect caption(tab) == "“Put pauses back” was taken back, so the pauses are as you had them."
+  tab.click("Undo")
+  expect pauses(tab) == "2 1 5 2 2"
+  expect caption(tab) == "The change to B’s pause was taken back, so it’s 1 again."
+  tab.click("Undo")
+  expect pauses(tab) == "2 1 6 2 2" and tab.is_disabled("Undo")
+
+  click_all(tab, ["Shorten C", "Shorten C", "Lengthen B"])
+  expect pauses(tab) == "2 2 4 2 2" and tab.is_visible("An even roll!")
+  expect tab.count(role(:button, "Undo")) == 0 and tab.count(css(".earned")) == 3
+}
+
+test "opening another centipede and starting over each clear the steps" {
+  tab = open_tab("/")
+  draw(tab, "AB")
+  tab.click("Mabel")
+  expect tab.is_disabled("Undo")
+  tab.click("Pip")
+  expect threads(tab) == "AB" and tab.is_disabled("Undo")
+  draw(tab, each("AC", "AB"))
+  click_all(tab, ["Start over", "Cancel"])
+  expect tab.is_enabled("Undo")
+  click_all(tab, ["Start over", "Clear and start over"])
+  expect threads(tab) == "" and tab.is_disabled("Undo")
+}
+
+test "Undo takes back what a drawing hint did to the threads, but not its cost" {
+  tab = open_tab("/")
+  tab.click("Mabel")
+  hear(tab, "B12")
+  draw(tab, "AB BC")
+  click_all(tab, ["Hint", "Hint"])
+  expect threads(tab) == "AB CD"
+  tab.click("Undo")
+  expect threads(tab) == "AB" and caption(tab) == "“D waits for C” was taken back."
+  tab.click("Undo")
+  expect threads(tab) == "AB BC"
+  draw(tab, "BC AC BD CD DE")
+  click_all(tab, ["Check", "Lengthen B", "Shorten C", "Shorten C"])
+  expect tab.texts(css(".earned")) == ["At most 4 takes (you used 1)", "No wrong guesses"]
+}
+
+test "a hint that only sets the snails isn't a step" {
+  tab = open_tab("/")
+  tab.click("Hint")
+  expect caption(tab).ends_with("Press Listen.") and tab.is_disabled("Undo")
+}
+
+test "a hint that moves a pause by several ticks is one step, which is saved and still costs" {
+  tab = mapped_mabel()
+  click_all(tab, ["Lengthen A", "Lengthen A", "Hint"])
+  expect pauses(tab) == "2 1 6 2 2"
+  tab.click("Undo")
+  expect caption(tab) == "The change to A’s pause was taken back, so it’s 4 again."
+  tab.reload()
+  expect pauses(tab) == "4 1 6 2 2" and tab.is_disabled("Undo")
+  click_all(tab, ["Put pauses back", "Lengthen B", "Shorten C", "Shorten C"])
+  expect tab.texts(css(".earned")) == ["At most 4 takes (you used 0)", "No wrong guesses"]
+}
+
+test "Undo reaches back past takes and a wrong guess, and leaves them and the snails alone" {
+  tab = open_tab("/")
+  draw(tab, "AB AC BD")
+  hear(tab, "A2")
+  tab.click("Check")
+  expect caption(tab).starts_with("Not quite")
+  tab.click("Undo")
+  expect threads(tab) == "AB AC" and tab.count(css(".wrong")) == 0
+  expect tab.is_visible("2 takes · par 3") and tab.count(css(".foot-2 .snail")) == 1
+  draw(tab, "CD")
+  click_all(tab, ["Check", "Shorten C"])
+  expect tab.texts(css(".earned")) == ["At most 3 takes (you used 2)", "No hints"]
+}
+
+test "taking back a thread lets the fill play on, and taking back a pause stops it" {
+  tab = open_tab("/")
+  draw(tab, "AB AC CD BD")
+  click_all(tab, ["Listen", "Undo"])
+  expect sounding().size == 4
+  click_all(tab, ["Check", "Lengthen A", "Listen"])
+  expect sounding().size == 4
+  tab.click("Undo")
+  expect sounding().is_empty()
+}
+
+test "Undo's caption goes with the next move" {
+  tab = open_tab("/")
+  tab.click("Mabel")
+  advice = caption(tab)
+  draw(tab, "AB")
+  tab.click("Undo")
+  expect caption(tab) != advice
+  move = each("Listen", "Hold E", "Thread")
+  if move == "Thread" { draw(tab, "AB") } else { tab.click(move) }
+  expect caption(tab) == advice
+}
