@@ -18,3 +18,4 @@ button { flex: none; }
   .caption { min-height: 3.75em; font-size: 1rem; }
   button { flex-direction: column; gap: 0; min-height: 48px; padding: 4px 8px; font-size: 0.8rem; }
 }
+@media (max-width: 380px) { .caption { min-height: 5em; } }

@@ -6,7 +6,7 @@ import ./player
 import ./session
 import ./timing { Foot }
 
-pub type Shortcut = listen | mute | cancel | hold(foot: Foot) | thread(foot: Foot)
+pub type Shortcut = listen | mute | cancel | undo | hold(foot: Foot) | thread(foot: Foot)
 
 var listener = shortcuts.Listener()
 
@@ -16,6 +16,7 @@ pub fn commands(feet: Size) -> List<Command<Shortcut>> {
     Command { id: :listen, label: "Listen, or stop", keys: "l" },
     Command { id: :mute, label: "Mute", keys: "m" },
     Command { id: :cancel, label: "Drop a half-drawn thread", keys: "escape" },
+    Command { id: :undo, label: "Undo the latest change", keys: "mod+z" },
   ]
   for foot in 0..feet {
     name = letter(foot)
@@ -33,13 +34,16 @@ pub fn commands(feet: Size) -> List<Command<Shortcut>> {
 fn chord(text: Str) -> Keys { Keys.of(text.lower_ascii()) else panic("not a shortcut") }
 
 pub fn press(event: KeyEvent) {
-  if event.repeat { return }
   feet = if session.phase is :mapping { session.feet } else { 0 }
   shortcut = @listener.press(event, commands(feet)) else return
+
+  // The listener hears a repeat too, or the browser would take it to undo typing in Wild No.
+  if event.repeat { return }
   match shortcut {
     :listen => session.play_or_stop()
     :mute => player.toggle_muted()
     :cancel => pen.cancel()
+    :undo => session.undo()
     :hold(foot) => session.toggle_hold(foot)
     :thread(foot) => pen.pick(foot)
   }

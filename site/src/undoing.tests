@@ -1,5 +1,5 @@
 // Undo, as a player meets it.
-import test_tabs { BrowserTab, css, open_tab, role }
+import test_tabs { BrowserTab, css, open_tab, role, wait }
 import ./helpers { SilentSpeaker, caption, draw, hear, sounding }
 import ./speaker { Speaker }
 
@@ -74,6 +74,10 @@ test "Undo takes back Put pauses back and each press, and is gone once the roll 
   click_all(tab, ["Shorten C", "Shorten C", "Lengthen B"])
   expect pauses(tab) == "2 2 4 2 2" and tab.is_visible("An even roll!")
   expect tab.count(role(:button, "Undo")) == 0 and tab.count(css(".earned")) == 3
+  (screen, saved) = (tab.screen(), tab.stored(:local, "progress"))
+  tab.press("ctrl+z")
+  expect tab.screen() == screen and tab.stored(:local, "progress") == saved
+  expect not sounding().is_empty()
 }
 
 test "opening another centipede and starting over each clear the steps" {
@@ -159,4 +163,96 @@ test "Undo's caption goes with the next move" {
   move = each("Listen", "Hold E", "Thread")
   if move == "Thread" { draw(tab, "AB") } else { tab.click(move) }
   expect caption(tab) == advice
+}
+
+test "the key drops a half-drawn thread too, and a reload keeps its result but not the steps" {
+  tab = open_tab("/")
+  draw(tab, "AB AC D")
+  expect tab.count(css(".picked")) == 1
+  tab.press(each("ctrl+z", "meta+z"))
+  expect threads(tab) == "AB" and tab.count(css(".picked")) == 0
+  tab.reload()
+  expect threads(tab) == "AB" and tab.is_disabled("Undo")
+}
+
+test "the key drops a thread that's being dragged, so letting go draws nothing" {
+  tab = open_tab("/")
+  draw(tab, "AB")
+  tab.point_at("Thread A", 30.0, 30.0)
+  tab.pointer_down()
+  tab.point_at("Thread C", 30.0, 30.0)
+  expect tab.count(css(".loose")) == 1
+  tab.press("ctrl+z")
+  tab.pointer_up()
+  expect threads(tab) == "" and tab.count(css(".loose, .picked")) == 0
+}
+
+test "with nothing to take back, the key does as little as the disabled button" {
+  tab = open_tab("/")
+  draw(tab, "A")
+  tab.press("ctrl+z")
+  expect tab.count(css(".picked")) == 1
+}
+
+test "holding the key takes back one change, and there's no Redo" {
+  tab = open_tab("/")
+  draw(tab, "AB AC")
+  for key in ["ctrl", "z"] { tab.key_down(key) }
+  tab.key_repeat("z")
+  for key in ["z", "ctrl"] { tab.key_up(key) }
+  for key in ["ctrl+shift+z", "ctrl+y", "z"] { tab.press(key) }
+  expect threads(tab) == "AB"
+}
+
+test "the key works after a press that disabled or removed the button with the focus" {
+  tab = mapped_mabel()
+  click_all(tab, ["Shorten C", "Put pauses back"])
+  tab.press("ctrl+z")
+  expect pauses(tab) == "2 1 5 2 2"
+  tab.click("Pip")
+  draw(tab, "AB")
+  tab.click("Erase: B waits for A")
+  tab.press("ctrl+z")
+  expect threads(tab) == "AB"
+}
+
+test "the key is left to the Wild No. box and to dialogs, and a phone shows Undo with the letters" {
+  tab = open_tab("/")
+  tab.resize(390, 800)
+  tab.click("Wild")
+  draw(tab, "AC")
+  tab.press_in("Wild No.", "ctrl+z")
+  expect threads(tab) == "AC"
+  for (opener, closer) in [("How to play", "Got it"), ("Start over", "Cancel")] {
+    tab.click(opener)
+    tab.press("ctrl+z")
+    tab.click(css("dialog p:first-of-type"))
+    tab.press("ctrl+z")
+    tab.click(closer)
+    expect threads(tab) == "AC"
+  }
+
+  boxes = tab.bounding_boxes(css(".on-letter")) + [tab.bounding_box("Undo")]
+  expect boxes.size == 9
+  for box in boxes {
+    expect box.x >= 0.0 and box.x + box.width <= 390.0
+    expect box.y >= 0.0 and box.y + box.height <= 800.0
+  }
+
+  tab.tap("Undo")
+  expect threads(tab) == ""
+}
+
+test "on a small phone, Undo is in view with the stage, and a long caption doesn't move it" {
+  tab = open_tab("/")
+  (width, height) = each((320, 480), (360, 500), (740, 360))
+  tab.resize(width, height)
+  tab.click("Mabel")
+  hear(tab, "B12")
+  tab.click("Hint")
+  wait(1s)
+  place = tab.bounding_box("Undo")
+  expect tab.bounding_box(css(".stage")).y > -1.0 and place.y + place.height <= F64(height)
+  tab.click("Undo")
+  expect tab.bounding_box("Undo") == place and not tab.overflows_horizontally(css("html"))
 }
