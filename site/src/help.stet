@@ -35,6 +35,10 @@ pub view Help(on.close) {
       "While you draw, it erases a thread that’s ruled out, or else draws one that’s certain, or else sets the snails for a new take. You press Listen, and the take counts. Each of those costs the star for no hints. When there’s nothing left to do, it says to press Check, which is free."
     </p>
     <p>
+      <b>"Undo. "</b>
+      "Each press takes back your latest change to the threads or the pauses, or a hint’s, and Ctrl+Z (Cmd+Z on a Mac) does the same. It doesn’t give back a take or a star, and there’s no Redo. You can go back as far as your last reload, Start over, change of centipede or right Check."
+    </p>
+    <p>
       <b>"Race the snails. "</b>
       "Their score, beside par, is how many takes their hints need to leave nothing in doubt. Finish with three stars, nothing in doubt and no more takes than that, and you earn a crown to keep."
     </p>

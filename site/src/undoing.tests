@@ -256,3 +256,10 @@ test "on a small phone, Undo is in view with the stage, and a long caption doesn
   tab.click("Undo")
   expect tab.bounding_box("Undo") == place and not tab.overflows_horizontally(css("html"))
 }
+
+test "How to play explains Undo, and lists its key" {
+  tab = open_tab("/")
+  click_all(tab, ["How to play", "Keys"])
+  expect tab.has_text(css("dialog"), "Undo. Each press takes back your latest change")
+  expect tab.is_visible("Undo the latest change")
+}
