@@ -39,8 +39,8 @@ In 1 and 2 it takes the follower nearest the head, and then the leader nearest t
 
 - It drops a half-drawn thread too.
 - It takes back nothing else. Takes stay in the notebook, the snails stay where they are, and a wrong guess or a hint still costs its star.
-- Its result is saved, but the steps aren't. A reload, Start over, opening another centipede and a right Check each clear them.
-- It never takes back another tab's work. The steps are cleared when another tab changes this centipede's threads or pauses, gets its drawing right or starts it over. They're kept if that tab only adds a take or loses a star.
+- Its result is saved, but the steps aren't. A reload, Start over, opening another centipede and a right Check each clear them. Choosing the centipede that's already open doesn't.
+- It never takes back another tab's work. The steps are cleared when another tab changes this centipede's threads or pauses, gets its drawing right or starts it over. They're kept if that tab only adds a take or loses a star, or if its moves leave the game just as this tab last saw it.
 - With nothing to take back, the button is disabled. Once the roll is even, there's no Undo.
 - Ctrl+Z (Cmd+Z on a Mac) does the same as the button, except in the Wild No. box or while a dialog is open. Holding it down takes back just one change.
 - Taking back a pause stops the fill, as changing one does. Taking back a thread lets it play on.

@@ -20,6 +20,14 @@ pub fn History.record(edit self, before: Game, after: Game, change: Change?) {
   }
 }
 
+// Notes a game that came from the save. The steps are kept only if it has just gained takes or lost
+// a star, since going back would otherwise undo another tab's work.
+pub fn History.follow(edit self, shown: Game, latest: Game) {
+  was_started_over = not latest.takes.starts_with(shown.takes)
+    or (shown.was_hinted and not latest.was_hinted)
+  if was_started_over or latest.draft() != shown.draft() { @steps.clear() }
+}
+
 // The game without its latest change. The step stays until `pop`, since the move may be dropped.
 pub fn History.undone(self, take game: Game) -> Game? {
   game.return_to((try @steps.last()).before)

@@ -96,6 +96,7 @@ pub fn dismiss_losses() {
 }
 
 pub fn open(chosen: Level) {
+  if chosen != @level { @history = History() }
   @level = chosen
   change_save(it => it.visit(chosen))
   begin(@saved.game_at(chosen))
@@ -103,7 +104,9 @@ pub fn open(chosen: Level) {
 
 pub fn start_over() {
   fresh = Game(@game.puzzle)
-  if advance(fresh) { begin(fresh) }
+  if not advance(fresh) { return }
+  @history = History()
+  begin(fresh)
 }
 
 // Another tab may have been playing the same centipede.
@@ -115,7 +118,7 @@ fn catch_up() {
 fn begin(next: Game) {
   interrupt()
   pen.cancel()
-  @history = History()
+  @history.follow(@game, next)
   @game = next
   @holds = Holds(next.puzzle.patience)
 }

@@ -1,6 +1,7 @@
 // Undo, as a player meets it.
 import test_tabs { BrowserTab, css, open_tab, role, wait }
 import ./helpers { SilentSpeaker, caption, draw, hear, sounding }
+import ./notation { letter }
 import ./speaker { Speaker }
 
 with test_tabs, Speaker = SilentSpeaker {}
@@ -262,4 +263,116 @@ test "How to play explains Undo, and lists its key" {
   click_all(tab, ["How to play", "Keys"])
   expect tab.has_text(css("dialog"), "Undo. Each press takes back your latest change")
   expect tab.is_visible("Undo the latest change")
+}
+
+test "choosing the centipede that's already open keeps the steps" {
+  tab = open_tab("/")
+  tab.click("Wild")
+  draw(tab, "AC")
+  click_all(tab, [each("Wild", "Go"), "Undo"])
+  expect threads(tab) == ""
+}
+
+test "steps don't carry over to a centipede whose threads are the same" {
+  tab = open_tab("/")
+  draw(tab, "AB AB")
+  tab.click("Mabel")
+  expect tab.is_disabled("Undo")
+}
+
+test "another tab's threads and pauses can't be undone here, and its own Undo is followed" {
+  (one, other) = (open_tab("/"), open_tab("/"))
+  draw(one, "AB")
+  draw(other, "AC BD")
+  expect one.is_disabled("Undo")
+  other.click("Undo")
+  expect threads(one) == "AB AC" and one.is_disabled("Undo")
+  draw(one, "CD")
+  other.click("Check")
+  expect one.is_disabled("Undo")
+  for tab in [one, other] { tab.click("Lengthen A") }
+  expect one.is_disabled("Undo")
+  other.click("Undo")
+  expect pauses(one) == "3 2 5 2" and other.is_disabled("Undo")
+}
+
+test "the steps outlast another tab's take, hint and other centipede, and Undo keeps those" {
+  (one, other) = (open_tab("/"), open_tab("/"))
+  draw(one, "AB")
+  click_all(other, ["Hint", "Listen", "Otto"])
+  draw(other, "EF")
+  one.click("Undo")
+  expect threads(one) == "" and threads(other) == "EF" and one.is_visible("1 take · par 3")
+}
+
+test "another tab's Start over clears the steps, even if there were no threads to clear" {
+  (one, other) = (open_tab("/"), open_tab("/"))
+  draw(one, "AB AB")
+  if each(true, false) { hear(one, "C3") } else { one.click("Hint") }
+  expect one.is_enabled("Undo")
+  click_all(other, ["Start over", "Clear and start over"])
+  expect one.is_disabled("Undo")
+}
+
+test "an Undo in a tab that missed a save is dropped without a word, and uses up no step" {
+  (tab, other) = (open_tab("/"), open_tab("/", browser: "other"))
+  for it in [tab, other] { draw(it, "AB") }
+  has_drawn = each(true, false)
+  if has_drawn { draw(other, "CD") } else { hear(other, "C3") }
+  tab.store(:local, "progress", other.stored(:local, "progress"), is_heard: false)
+  tab.click("Undo")
+  expect threads(tab) == threads(other) and caption(tab) == caption(other)
+  expect tab.is_disabled("Undo") == has_drawn
+}
+
+test "steps go with a game that's lost to damage" {
+  tab = open_tab("/")
+  draw(tab, "AB AC")
+  is_heard = each(true, false)
+  tab.store(:local, "progress", "not a save", is_heard: is_heard)
+  if not is_heard { tab.click("Undo") }
+  expect threads(tab) == "" and tab.is_disabled("Undo")
+}
+
+type Press =
+  | thread(one: u8, other: u8)
+  | nudge(foot: u8, is_up: Bool)
+  | put_back
+  | hint
+  | undo
+  | listen
+
+type Presses = List<Press> where it.size <= 25
+
+test "whatever is pressed, Undo goes back through just what the page has shown" (
+  is_mapped: Bool,
+  presses: Presses,
+) {
+  set_time_limit(120s)
+  tab = if is_mapped { mapped_mabel() } else { open_tab("/") }
+  var shown: List<Text> = [threads(tab) + pauses(tab)]
+  for press in presses {
+    labels: List<Text> = match press {
+      :thread(one, other) => ["Thread {letter(one % 4)}", "Thread {letter(other % 4)}"]
+      :nudge(foot, is_up) => ["{if is_up { "Lengthen" } else { "Shorten" }} {letter(foot % 5)}"]
+      :put_back => ["Put pauses back"]
+      :hint => ["Hint"]
+      :undo => ["Undo"]
+      :listen => ["Listen"]
+    }
+
+    if tab.count(role(:button, labels[0])) == 0 or tab.is_disabled(labels[0]) { continue }
+    click_all(tab, labels)
+    if tab.is_visible("An even roll!") { return }
+    now = threads(tab) + pauses(tab)
+    if press is :undo { _ = shown.pop() } else if shown.last() != now { shown.push(now) }
+    expect shown.last() == now and tab.is_disabled("Undo") == (shown.size == 1)
+  }
+
+  for earlier in reverse shown[..shown.size - 1] {
+    tab.click("Undo")
+    expect threads(tab) + pauses(tab) == earlier
+  }
+
+  expect tab.is_disabled("Undo")
 }
