@@ -302,11 +302,14 @@ pub fn phase_after_hints(take game: Game) -> Phase {
 // The part of a game that the player is working on.
 pub type Draft = threads(drawing: List<Link>) | pauses(tuning: Tuning)
 
-pub fn Game.draft(self) -> Draft { if @is_mapped { :pauses(@tuning) } else { :threads(@drawing) } }
+pub fn Game.draft(self) -> Draft {
+  if @is_mapped { :pauses(@tuning) } else { :threads(@drawing) }
+}
 
 pub fn Game.can_return_to(self, draft: Draft) -> Bool {
   match draft {
-    :threads(drawing) => @phase() is :mapping and drawing.all(link => link.follower < @puzzle.feet())
+    :threads(drawing) =>
+      @phase() is :mapping and drawing.all(link => link.follower < @puzzle.feet())
     :pauses(tuning) =>
       @phase() is :tuning and tuning.original == @puzzle.pauses and tuning.cure == @puzzle.cure
   }
@@ -315,6 +318,8 @@ pub fn Game.can_return_to(self, draft: Draft) -> Bool {
 // The threads come back in their order too, since that decides which take refutes a wrong guess.
 pub fn Game.return_to(edit self, draft: Draft) {
   require @can_return_to(draft)
+  claim @draft() == draft
+  claim identical(self, Game { ..old self, drawing: @drawing, tuning: @tuning })
 
   match draft {
     :threads(drawing) => @drawing = drawing

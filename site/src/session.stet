@@ -217,7 +217,9 @@ fn interrupt() {
   clear_answers()
 }
 
-fn clear_answers() { (@verdict, @hinted, @drawing_hint, @undone) = (none, none, none, none) }
+fn clear_answers() {
+  (@verdict, @hinted, @drawing_hint, @undone) = (none, none, none, none)
+}
 
 pub fn play_or_stop() {
   if player.is_playing { player.stop() } else { play() }

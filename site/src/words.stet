@@ -68,7 +68,8 @@ pub fn hint_sentence(hint: Hint, pairs_in_doubt: Int) -> Text {
 // `game` is as Undo left it.
 pub fn undo_sentence(change: Change, game: Game) -> Text {
   match change {
-    :thread(link) if game.drawing.has(link) => "Erasing “{link_sentence(link)}” was taken back, so it’s drawn again."
+    :thread(link) if game.drawing.has(link) =>
+      "Erasing “{link_sentence(link)}” was taken back, so it’s drawn again."
     :thread(link) => "“{link_sentence(link)}” was taken back."
     :pause(foot) => "The change to {letter(foot)}’s pause was taken back, so it’s {game.tuning.pauses[foot]} again."
     :reset => "“Put pauses back” was taken back, so the pauses are as you had them."
