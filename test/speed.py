@@ -1,5 +1,5 @@
 #!/usr/bin/env python3
-"""Times the built page in Chromium, as it opens centipedes with ten feet and gives every hint."""
+"""Times the built page in Chromium, as it opens centipedes with ten feet, gives every hint and undoes them."""
 import json
 
 import chromium
@@ -27,13 +27,15 @@ async function press(label) {
 }
 
 (async () => {
-  const times = { opening: [], hint: [] };
+  const times = { opening: [], hint: [], undo: [] };
   async function play(opener) {
     times.opening.push(await press(opener));
     while (!caption().endsWith("Press Check.")) {
       times.hint.push(await press("Hint"));
       if (caption().endsWith("Press Listen.")) await press("Listen");
     }
+
+    while (!button("Undo").disabled) times.undo.push(await press("Undo"));
   }
 
   await until(() => button("Maestro"));
@@ -57,3 +59,4 @@ for name, each in times.items():
     assert max(each) < MOST_MS, f"{name} is too slow"
 
 assert len(times["hint"]) >= 6 * 10, "some centipede wasn't played"
+assert len(times["undo"]) >= 6 * 5, "some centipede's threads weren't taken back"
