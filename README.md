@@ -57,8 +57,9 @@ In 1 and 2 it takes the follower nearest the head, and then the leader nearest t
 | The evidence is honest. | The take that a check names does object to the drawing, and no take objects to a right drawing. A check adds a take and costs a star only if the drawing is wrong and fitted every earlier take (evidence.stet, fairness.stet, game.stet). | The foot and the numbers that an objection gives, and that the page replays the named take. |
 | What's in doubt is never wrong. | A pair is certain just when every drawing that fits the notebook joins it, and ruled out just when none does. Each other pair is counted once. This is worked out from the takes alone, which the centipede's own links always fit (doubt.stet, certainty.stet, game.stet). | How many pairs each take settled, and that the page shows these numbers. They're compared with trying every drawing, on centipedes with five feet. |
 | A drawing hint is never wrong, and hints end in a right drawing. | A hint is the first of the four steps that applies, on the pair that comes first. It erases only a pair that isn't really joined, draws only one that is, sets only a new take within the limits, and says to press Check only of a right drawing. All but that last cost the star. From any notebook and any threads, following hints ends, and Check then accepts with no new wrong guess (hints.stet, snails.stet, guidance.stet, game.stet). | That the page moves the snails, the caption's words, and that a hint comes into view. A hint is given only the takes and the threads, and a test checks that two centipedes that sound alike get the same one. |
-| The snails' score is a fair target. | Nothing. | That it's the number of takes that hints use, and within par, on the band and Wild Nos. 1 to 100, and that those wild ones average 4 at most. test/speed.py checks that opening and hints take under half a second, on six centipedes with ten feet. A notebook of about a thousand takes or more is slower than that. |
+| The snails' score is a fair target. | Nothing. | That it's the number of takes that hints use, and within par, on the band and Wild Nos. 1 to 100, and that those wild ones average 4 at most. test/speed.py checks that opening, hints and Undo take under half a second, on six centipedes with ten feet. A notebook of about a thousand takes or more is slower than that. |
 | The even roll can always be reached. | After a right drawing, every even roll wins and nothing else does (roll.stet, game.stet). Until it's won, a change is allowed just when the pause is from 1 to 9 and no more pauses are changed than the puzzle's cure needs, and it leaves the other pauses alone. From any such position there's a hint, which is an allowed change, and taking hints ends on an even roll (tuning.stet, game.stet). | That a puzzle's cure is even is checked each time one is made. A test makes all seven and all 9,999, so each passes that check and each search ends. |
+| A change followed by Undo leaves the threads and pauses as they were. | Recording a change and undoing it gives back the same threads, in the same order, and the same pauses, and leaves the earlier steps as they were, however many there are. Undo never alters the takes, or forgives a guess or a hint. A move that ends the drawing or evens the roll clears the steps, and so does a saved game in which the threads being drawn, or the pauses being evened out, have changed (history.stet, game.stet). | That a step fits its game is checked at every Undo. That the page records each change, saves the result and clears the steps at the other times is tested, as are the caption, the key and a phone's screen. Generated presses are compared with a list of what the page has shown, and test/steps.py takes back 1,500 changes. That a game without Undo goes as before rests on the older tests, which are unchanged. |
 | Stars are earned. | A finished game has a star just when it's within the par that it's given, had no wrong guess, or had no hint (game.stet). Recording a game never lowers its centipede's best stars, or touches another's save (progress.stet). | Looking up the best stars, each centipede's par, and that its links can be known within par. The last is tested for the seven, and for a sample of the wild ones. |
 | A crown is earned, and kept. | A game earns one just when it has three stars, has nothing in doubt, and used no more takes than the snails' score. Recording a game gives its centipede a crown just when it had one or that game earns one. Writing down an older save's crowns changes nothing else in it (crown.stet, progress.stet). | Looking up a crown, judging an older save's game, and what the finish and the lineup show. |
 | A save brings back the same game. | Even a forged save can't break the limits on takes and pauses, or get past a wrong drawing. Restoring a save forgives no guess or hint that it records (game.stet), though someone who edits theirs can give themselves stars. | That a game comes back exactly, after generated moves and in two tabs. A save names its puzzle only by name or number, so a test pins every puzzle. |
