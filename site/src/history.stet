@@ -79,10 +79,11 @@ pub fn changed_and_undone(
     :rolling => false
   }
 
-  claim after.can_return_to(before.draft())
   claim result.drawing == before.drawing and result.tuning == before.tuning
   claim result.phase() == before.phase() and history.steps == old history.steps
 
+  // The step fits its game, so the claims don't rest on `undone` panicking.
+  prove after.can_return_to(before.draft())
   history.record(before, after, change)
   game = history.undone(after) else never
   _ = history.pop()
