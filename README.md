@@ -47,25 +47,27 @@ In 1 and 2 it takes the follower nearest the head, and then the leader nearest t
 
 ## The rules that it keeps
 
+The middle column says how much of each rule is proved. A centipede's *cure* is the even roll that it was made with, which the gold lines mark. Its *entry* is its part of the save: its game, its best stars and its crown.
+
 | Rule | What's proved | What's only tested, or checked as it runs |
 |-|-|-|
 | Each foot strikes a whole number of ticks after the last foot that it waits for. | The original, every take and the tuned fill keep this rule, and a hold lengthens its own foot's pause and no other (timing.stet, holds.stet, puzzle.stet, game.stet). | That the score shows those times. |
 | The changed fill is heard beside the original. | Played alone, together or in turn, each foot has one note in each fill, on its own tick and in its fill's ear. In turn, the second fill starts after a rest (music.stet). | Which fill the page passes as the original, the tempo, the finale, and the way from notes to sound. |
 | Waiting never forms a loop. | A chain of links always runs from head to tail (answer.stet). | That a single link does is part of its type, and is checked at run time wherever it isn't proved. |
 | One or two feet are held at a time. | Every take holds at most two of this centipede's feet, for no more ticks in all than its fill lasts (or 2, if that's more). That goes for the player's takes, the ones that the centipede adds and the ones in a save. A take can be set up again exactly (holds.stet, puzzle.stet, game.stet). | That the snails have this centipede's limit and sit on its feet is checked at every Listen, and the proof relies on that. How a slider shares out the ticks, and that a repeated take is recognized, are tested. |
-| Links that can never affect the timing aren't required. | A drawing is accepted just when it joins the same feet, directly or through others (answer.stet, game.stet). An accepted drawing gives what the page plays, whichever feet are held. A refused one differs from it, in the original or in a take that the player may try (fairness.stet). A link counts as idle just when an answer can do without it (dotted.stet). | That the idle links are the ones that are drawn dotted. |
-| The evidence is honest. | The take that a check names does object to the drawing, and no take objects to a right drawing. A check adds a take and costs a star only if the drawing is wrong and fitted every earlier take (evidence.stet, fairness.stet, game.stet). | The foot and the numbers that an objection gives, and that the page replays the named take. |
+| Links that can never affect the timing aren't required. | A drawing is accepted just when it joins the same feet, directly or through others (answer.stet, game.stet). An accepted drawing gives what the page plays, whichever feet are held. A refused one differs from it, in the original or in a take that the player may try (fairness.stet). The page can tell exactly which links an answer can do without (dotted.stet). | That those are the ones that are drawn dotted. |
+| The evidence is honest. | The take that a check names does contradict the drawing, and no take contradicts a right drawing. A check adds a take and costs a star only if the drawing is wrong and fitted every earlier take (evidence.stet, fairness.stet, game.stet). | The foot and the numbers that are given as the reason, and that the page replays the named take. |
 | What's in doubt is never wrong. | A pair is certain just when every drawing that fits the notebook joins it, and ruled out just when none does. Each other pair is counted once. This is worked out from the takes alone, which the centipede's own links always fit (doubt.stet, certainty.stet, game.stet). | How many pairs each take settled, and that the page shows these numbers. They're compared with trying every drawing, on centipedes with five feet. |
 | A drawing hint is never wrong, and hints end in a right drawing. | A hint is the first of the four steps that applies, on the pair that comes first. It erases only a pair that isn't really joined, draws only one that is, sets only a new take within the limits, and says to press Check only of a right drawing. All but that last cost the star. From any notebook and any threads, following hints ends, and Check then accepts with no new wrong guess (hints.stet, snails.stet, guidance.stet, game.stet). | That the page moves the snails, the caption's words, and that a hint comes into view. A hint is given only the takes and the threads, and a test checks that two centipedes that sound alike get the same one. |
 | The snails' score is a fair target. | Nothing. | That it's the number of takes that hints use, and within par, on the band and Wild Nos. 1 to 100, and that those wild ones average 4 at most. test/speed.py checks that opening, hints and Undo take under half a second, on six centipedes with ten feet. A notebook of about a thousand takes or more is slower than that. |
-| The even roll can always be reached. | After a right drawing, every even roll wins and nothing else does (roll.stet, game.stet). Until it's won, a change is allowed just when the pause is from 1 to 9 and no more pauses are changed than the puzzle's cure needs, and it leaves the other pauses alone. From any such position there's a hint, which is an allowed change, and taking hints ends on an even roll (tuning.stet, game.stet). | That a puzzle's cure is even is checked each time one is made. A test makes all seven and all 9,999, so each passes that check and each search ends. |
-| A change followed by Undo leaves the threads and pauses as they were. | Recording a change and undoing it gives back the same threads, in the same order, and the same pauses, and leaves the earlier steps as they were, however many there are. Undo never alters the takes, or forgives a guess or a hint. A move that ends the drawing or evens the roll clears the steps, and so does a saved game in which the threads being drawn, or the pauses being evened out, have changed (history.stet, game.stet). | That a step fits its game is checked at every Undo. That the page records each change, saves the result and clears the steps at the other times is tested, as are the caption, the key and a phone's screen. Generated presses are compared with a list of what the page has shown, and test/steps.py takes back 1,500 changes. That a game without Undo goes as before rests on the older tests, which are unchanged. |
-| Stars are earned. | A finished game has a star just when it's within the par that it's given, had no wrong guess, or had no hint (game.stet). Recording a game never lowers its centipede's best stars, or touches another's save (progress.stet). | Looking up the best stars, each centipede's par, and that its links can be known within par. The last is tested for the seven, and for a sample of the wild ones. |
-| A crown is earned, and kept. | A game earns one just when it has three stars, has nothing in doubt, and used no more takes than the snails' score. Recording a game gives its centipede a crown just when it had one or that game earns one. Writing down an older save's crowns changes nothing else in it (crown.stet, progress.stet). | Looking up a crown, judging an older save's game, and what the finish and the lineup show. |
-| A save brings back the same game. | Even a forged save can't break the limits on takes and pauses, or get past a wrong drawing. Restoring a save forgives no guess or hint that it records (game.stet), though someone who edits theirs can give themselves stars. | That a game comes back exactly, after generated moves and in two tabs. A save names its puzzle only by name or number, so a test pins every puzzle. |
-| Damage to one centipede's save costs no other anything. | Once a damaged save's parts have been read, every whole entry is kept as it was, ahead of any damaged one. A damaged entry whose name no other has keeps its game, its stars or its crown, if those were read (progress.stet). | Reading the parts from the text, looking an entry up, that the page does this whenever it meets damage, and that the damaged text is kept first. |
-| Nothing is dropped as unreadable without a word. | Of the parts that were read, each unreadable game, best or crown is recorded as a loss: by name if no other entry has that name, and in a count if the name can't be read. Entries that can't be read at all are recorded as a loss of everything. If every entry is whole, no loss is added. A move or a change of centipede keeps the losses, and Dismiss clears only those that it's given (progress.stet). | The notice's words, that it's an alert that fits a phone, and that Dismiss is given the losses that were shown. It hasn't been tried with a real screen reader. |
-| One tab doesn't undo another's work. | A move is accepted just when it was made in the game that's saved, and otherwise the save is left alone (progress.stet). | Looking up the saved game, that every move is saved this way, that the screen then shows the saved game, and that a dropped move shows and plays nothing of itself. A browser can still lose one of two saves that are made within a few milliseconds. |
+| The even roll can always be reached. | After a right drawing, every even roll wins and nothing else does (roll.stet, game.stet). Until it's won, a change is allowed just when the pause is from 1 to 9 and no more pauses are changed than the cure needs. It leaves the other pauses alone. From any such position there's a hint, which is an allowed change, and taking hints ends on an even roll (tuning.stet, game.stet). | That a puzzle's cure is even is checked each time one is made. A test makes all seven and all 9,999, so each passes that check and each search ends. |
+| A change followed by Undo leaves the threads and pauses as they were. | Undoing a change gives back the same threads and pauses, and leaves the earlier steps as they were, however many there are. Undo never alters the takes, or forgives a guess or a hint. A right Check or an even roll clears the steps. So does taking up a game in which another tab has changed the threads or the pauses (history.stet, game.stet). | That a step fits its game is checked at every Undo. The rest is tested: that the page records each change and saves the result, that the steps outlast another tab's take and are cleared at the other times, the caption, the key and a phone's screen. Generated presses are compared with a list of what the page has shown, and test/steps.py takes back 1,500 changes. That a game without Undo goes as it did before there was one rests on the older tests. |
+| Stars are earned. | A finished game has one star just when it's within par, one just when it had no wrong guess, and one just when it had no hint (game.stet). Saving a game never lowers its centipede's best stars, and keeps every other centipede's entry (progress.stet). | That the best stars in the lineup are the most that a game has earned, and no more. Each centipede's par, and that its links can be known within par. The last is tested for the seven, and for a sample of the wild ones. |
+| A crown is earned, and kept. | A game earns one just when it has three stars, has nothing in doubt, and used no more takes than the snails' score. Saving a game gives its centipede a crown just when it had one or that game earns one. Writing down an older save's crowns changes nothing else in it (crown.stet, progress.stet). | Looking up a crown, judging an older save's game, and what the finish and the lineup show. |
+| A save brings back the same game. | Even a forged save can't break the limits on takes and pauses, or get past a wrong drawing. Restoring a save forgives no guess or hint that it records (game.stet), though someone who edits theirs can give themselves stars. | That a move is written into the save at all, and that the game comes back exactly. Both are tested after generated moves and in two tabs. A save names its puzzle only by name or number, so a test pins every puzzle. |
+| Damage to one centipede's save costs no other anything. | Mending a save keeps every entry that could be read in full, as it was. A damaged entry keeps whichever of its game, stars and crown could be read, if its name could be read and no other entry has it (progress.stet). | Reading the entries from the text, looking one up, and that the damaged text is kept first. The rule holds only while the text is still JSON: one missing quote or brace loses everything. |
+| Nothing is dropped as unreadable without a word. | Mending a save notes each game, best stars or crown that couldn't be read as a loss. It names the centipede if no other entry has that name, and counts it if the name can't be read. If the list of entries couldn't be read, it notes that everything was lost, and if every entry could, it notes nothing new. A move or a change of centipede keeps the losses, and Dismiss clears only those that it's given (progress.stet). | That the page sees the damage and mends the save, which it doesn't always: a list of entries that's misnamed or null loses every game with no notice. Damage to the list of losses also drops a notice that wasn't dismissed (REVIEWS.md has both). Tests check the notice's words, that it's an alert that fits a phone, and that Dismiss is given the losses that were shown. It hasn't been tried with a real screen reader. |
+| One tab doesn't undo another's work. | A move is accepted just when it was made in the game that's saved, and otherwise the save is left alone (progress.stet). | Looking up the saved game, that every move goes through this check, that the screen then shows the saved game, and that a dropped move shows and plays nothing of itself. A browser can still lose one of two saves that are made within a few milliseconds. |
 
 The proofs are about calls that return, so they don't rule out a panic. `stet prove` says that it assumes that some functions return, such as `Puzzle.play`, `Progress.game_at` and `snails_score`, since claims call them.
 
