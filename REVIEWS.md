@@ -34,7 +34,7 @@ The built page was driven in Chromium, by mouse, touch and keys. The sound wasn'
 - 42 whole games of random play, about 6,800 moves with Undo and reloads among them, against a model written for this review. They agreed on the beats, the pairs in doubt, what each take settled, which takes fit, the verdicts, the threads, the pauses and the stars, and no hint was wrong.
 - All 10,006 centipedes, with the rules built outside the page. They all differ, each has an even roll, and the snails' score, from 1 to 7, is always under par.
 - Ctrl+Z from a slider, a switch, the lineup and both dialogs, with Caps Lock and a Russian layout, and Cmd+Z on a pretended Mac.
-- Double taps and quick taps on Check, Hint, Undo and a thread's button, on screens from 360 to 1,366 px wide, and odd text in the Wild No. box.
+- Double taps and quick taps on Check, Hint, Undo and a thread's button, on screens from 360 to 1,366 px wide, and odd text in the Wild No. box. Once, on a phone, the second tap on a right Check shortened a pause that had moved under it. That didn't recur in 75 more tries.
 - Undo in two tabs, Start over while the other tab finishes, and coming Back to a page whose game has moved on.
 - Storage that's full or forbidden, where play goes on and the page says so, and a save with 5,000 finished centipedes, where a move took 0.2 s.
 - Three slips at once in a scratch copy, with which `stet prove` still passed: every move gives three best stars, a move saves the game from before it, and another tab's take clears the Undo steps. README.md now says that these are only tested.
