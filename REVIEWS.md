@@ -1,5 +1,58 @@
 # Reviews
 
+## 2027-01-09, second review, at 71a7462
+
+Five more bugs. Each needs something unusual: full storage, a damaged save, a contrast theme or larger text. None was found in the rules, or in play with the browser's default settings. The code hasn't changed since the review below, so its two bugs are still open.
+
+### Bugs
+
+**1. After one failed save, a move in another tab stops this tab from ever saving again.**
+
+- Input: open Pip in one tab and Mabel in another. Fill local storage under another key, and draw AB on Pip. The page rightly says that it couldn't save. Remove that key, and draw AB on Mabel. On Pip, dismiss the notice, draw AC and CD, press Check and shorten C, for three stars. Reload, and open Pip.
+- Right answer: Pip has its game and its three stars. There was room for every move after the first, and README.md says that progress is saved and that one tab doesn't undo another's work. Without the other tab's move, saving does resume, and nothing is lost.
+- What it did: Pip has no threads and no stars. None of the later moves was saved, and the notice didn't come back for any of them.
+
+**2. One bad character in the save stops all saving, through every reload.**
+
+- Input: finish Pip, and draw AB on Mabel. Put half of a surrogate pair into the save, by `localStorage.progress = localStorage.progress.replace("was_hinted", "was_\ud800inted")`, and reload. Dismiss both notices, finish Mabel for three stars, and reload.
+- Right answer: Pip's game is lost, once, and Mabel keeps her stars. README.md says that what's left is saved as soon as the damage is met, unless there's no room, and that damage to one centipede's save costs no other anything. With `\u4e2d` in that place, the save is mended and later moves are kept.
+- What it did: it said "Your changes couldn't be saved on this device", though storage was almost empty. Mabel's stars and new threads were gone, and both notices came back at each reload. Start over doesn't help. The text under `progress.unread` also differs from the damaged text.
+
+**3. In a contrast theme, the score doesn't show the changed fill or the gold lines.**
+
+- Input: emulate `forced-colors: active`, which is what Windows' contrast themes set. On Pip, hold C and press Listen. Then get a drawing right.
+- Right answer: C's and D's late beats are drawn on ticks 10 and 12, beside the original's, and evening out shows the tuned beats and the gold lines that its instructions name. README.md says that the game can be played muted, which rests on the score.
+- What it did: only the original's rings are drawn, so C is on tick 7 beside the words "3 late". The changed beats, the holds, the pauses' bars, the gold lines and the "all" row are invisible. So is the title of the chosen take in the notebook, in both the dark theme and the light.
+
+**4. With larger text, a second tap on + changes the next foot's pause.** This one is minor, since Undo mends it.
+
+- Input: on a touch screen of 384 by 800, with the browser's font size at 20 px, open Wild No. 1007. Draw AC, AD, CD, BE, DE, BF, BG, DG, BH, CH, BI, CI, HI, CJ and FJ, and press Check. Tap B's + twice in the same place, 0.6 s apart.
+- Right answer: the pauses begin 4 4 2, with one changed, as they do at the default size.
+- What it did: they begin 4 3 3, with two changed. The score jumped up by 25 px, a whole row, at the first tap. It does the same at 640 px wide, and at the default size with DejaVu Serif as the serif font. It doesn't at 390 px.
+
+**5. The notice of damage can count two lost games as one.** This one is minor too.
+
+- Input: finish Pip, draw AB and AC on Mabel, and draw AB on Otto. In the save, replace the `},{` between Pip's entry and Mabel's with `,`, and reload. The text is still JSON.
+- Right answer: the notice tells of both games, or doesn't give a number. README.md says that nothing is dropped as unreadable without a word.
+- What it did: Pip's game and stars and Mabel's game were all gone, and it said "One centipede’s game was lost, with any stars or crown."
+
+### For the owner to decide
+
+- One press of "Another" leaves a wild game, and nothing on the page then says which number it had. The game is still saved, with any stars or crown, but only a player who remembers the number can get back to it.
+- A changed digit can undo a finished game with no notice. With `"follower":3` changed to `"follower":8` in Pip's entry, Pip was back at the drawing, and kept the best stars. README.md excuses this.
+- When Chromium was killed a second after Pip was finished, the whole game was lost. It was kept when the browser was killed after eight seconds, or closed at once in the usual way.
+
+### What was tried
+
+The released page was driven in Chromium, by mouse, touch and keys, with the screens and the contrast themes emulated. No real phone, screen reader or other browser was tried.
+
+- The sound, measured as it played, but not listened to: together, in turn, slow, muted and unmuted midway, stopped, cut off by a change of centipede, and after the audio was suspended. The finale's 60 beats were evenly spaced within each round. Nothing clipped, and the loudest sample was 0.96, with three feet on one tick in both fills.
+- All 9,999 wild centipedes, called up in the page itself, with a hint on each. None failed, and the slowest step took 0.2 s.
+- The keys for holds, threads and Listen, from the lineup, a slider and a button that had gone or been disabled. Ctrl+Shift+Z, Ctrl+Alt+Z and a German Ctrl+Y don't undo, and holding Enter on Start over clears nothing.
+- Escape, Undo and a dialog in the middle of a drag, a long press, overlapping taps, and the sliders on replaying takes at their limits.
+- Undo with the centipede in view, on five phone screens from 320 by 568 to 844 by 390, and whether the − and + buttons keep still, at widths from 320 to 1,280 px.
+- 21 odd saves, with huge numbers, a nest 100,000 deep, a byte order mark and a repeated centipede among them. None crashed the page. Also a damaged save with full storage, storage cleared by another tab, and a wild crown from an older save, which outlasted Start over.
+
 ## 2027-01-09, at a41726f
 
 Two bugs, both of which need a damaged save. None was found in ordinary play, or in Undo.
