@@ -1,7 +1,13 @@
 // Play goes on while storage is full, so a tab can be ahead of the save.
+import json
 import test_tabs { BrowserTab, css, open_tab, wait }
 import ./helpers { SilentSpeaker, draw, notice }
+import ./levels { Level }
+import ./notation { links_of }
+import ./progress { Progress }
 import ./speaker { Speaker }
+import ./timing { Link }
+import ./words { link_sentence }
 
 with test_tabs, Speaker = SilentSpeaker {}
 
@@ -43,4 +49,67 @@ test "another tab's saved move on the same centipede wins over one that wasn't s
   expect notice(tab) == ""
   tab.reload()
   expect threads(tab) == ["C waits for A", "D waits for C"]
+}
+
+type Pair = ab | ac | cd
+type Act = thread(pair: Pair) | change_centipede | reload
+data Turn { is_second_tab: Bool, is_full: Bool, act: Act }
+type Turns = List<Turn> where it.size <= 12
+
+const centipedes: List<Level> = [:band(:pip), :band(:mabel)]
+
+// What one tab has drawn on each centipede and not yet saved, and which of them it has open.
+data TabModel { unsaved: [List<Link>?; 2] = [none, none], open: Int = 0 }
+
+test "with room, every move is saved, and gives way only to another tab's on the same centipede" (
+  turns: Turns,
+) {
+  set_time_limit(5m)
+  tabs = [open_tab("/"), open_tab("/")]
+  var models = [TabModel {}, TabModel {}]
+  var saved: [List<Link>; 2] = [[], []]
+  for turn in turns {
+    at = if turn.is_second_tab { 1 } else { 0 }
+    (tab, open) = (tabs[at], models[at].open)
+    text_before = tab.stored(:local, "progress")
+    tab.set_storage_full(turn.is_full)
+    match turn.act {
+      :thread(pair) => {
+        draw(tab, pair.name.upper_ascii())
+        link = links_of(pair.name.upper_ascii())[0]
+        drawn = models[at].unsaved[open] else saved[open]
+        models[at].unsaved[open] = if drawn.has(link) {
+          drawn.filter(it => it != link)
+        } else {
+          drawn + [link]
+        }
+      }
+      :change_centipede => {
+        visit(tab, centipedes[1 - open].title())
+        models[at].open = 1 - open
+      }
+      :reload => {
+        tab.reload()
+        models[at] = TabModel { open: if tab.count(css(".drum")) == 4 { 0 } else { 1 } }
+      }
+    }
+
+    // A full storage may still take a save that's no longer than the last.
+    text = tab.stored(:local, "progress")
+    if not turn.is_full or text != text_before {
+      for index in 0..2 {
+        drawn = models[at].unsaved[index].take() else continue
+        if drawn != saved[index] { models[1 - at].unsaved[index] = none }
+        saved[index] = drawn
+      }
+    }
+
+    progress = if text is some(written) { json.decode<Progress>(written) } else { Progress() }
+    for index in 0..2 {
+      expect progress.game_at(centipedes[index]).drawing == saved[index]
+      model = models[index]
+      drawn = model.unsaved[model.open] else saved[model.open]
+      expect threads(tabs[index]) == drawn.map(link_sentence).sorted()
+    }
+  }
 }
