@@ -88,6 +88,12 @@ Nothing is proved about the views, the gestures, the browser's storage, the synt
 - A tab follows another tab's moves on the same centipede, and drops its own snails and half-drawn thread when it does. A move made before it has caught up is dropped too, and says nothing of itself.
 - A drag belongs to the finger that began it, and other fingers can't end it.
 
+## When storage is full
+
+- Play goes on, and the page says that it couldn't save. Once that's dismissed, it isn't said again until a save has worked and another has failed.
+- Once there's room, the tab's next move or change of centipede saves all of its unsaved moves, beside whatever other tabs have saved. A reload before then loses them.
+- If another tab saves a different game of the same centipede meanwhile, that game wins and this tab follows it. Damage to the saved game starts it afresh in the same way. Any stars or crown that the unsaved game had earned are kept.
+
 ## When a save is damaged
 
 - Each centipede's save stands alone. One whose game can't be read starts afresh, and keeps its best stars and its crown. If only its stars' or its crown's record can't be read, it keeps its game, and what this game has earned.

@@ -1,7 +1,7 @@
 // Play goes on while storage is full, so a tab can be ahead of the save.
 import json
 import test_tabs { BrowserTab, css, open_tab, wait }
-import ./helpers { SilentSpeaker, draw, notice }
+import ./helpers { SilentSpeaker, draw, finish_pip, notice }
 import ./levels { Level }
 import ./notation { links_of }
 import ./progress { Progress }
@@ -49,6 +49,79 @@ test "another tab's saved move on the same centipede wins over one that wasn't s
   expect notice(tab) == ""
   tab.reload()
   expect threads(tab) == ["C waits for A", "D waits for C"]
+}
+
+test "stars and a crown that weren't saved outlast the other tab's game" {
+  (tab, other) = (open_tab("/"), open_tab("/"))
+  while_full(tab, () => finish_pip(tab, "C9 A1+B8"))
+  draw(other, "CD")
+  draw(tab, "AC")
+  expect threads(other) == ["C waits for A", "D waits for C"]
+  expect other.name_of(css(".lineup [aria-selected=true]")) == "Pip 3 stars Crown"
+}
+
+test "a tab that's ahead keeps its snails and its steps through a move on another centipede" {
+  (tab, other) = (open_tab("/"), open_tab("/"))
+  while_full(tab, () => draw(tab, "AB AC"))
+  tab.click("Hold C")
+  visit(other, "Mabel")
+  draw(other, "DE")
+  expect tab.count(css(".snail")) == 1
+  tab.click("Undo")
+  expect threads(other) == ["E waits for D"]
+  visit(other, "Pip")
+  expect threads(other) == ["B waits for A"]
+}
+
+test "a tab that's ahead doesn't save over a move that it wasn't told of" {
+  (tab, other) = (open_tab("/"), open_tab("/", browser: "other"))
+  while_full(tab, () => draw(tab, "AB"))
+  draw(other, "CD")
+  tab.store(:local, "progress", other.stored(:local, "progress"), is_heard: false)
+  draw(tab, "AC")
+  tab.reload()
+  expect threads(tab) == ["D waits for C"]
+}
+
+test "moves that weren't saved outlast a save that's removed to make room" {
+  tab = open_tab("/")
+  draw(tab, "AB")
+  while_full(tab, () => draw(tab, "AC"))
+  tab.store(:local, "progress", none, is_heard: each(true, false))
+  draw(tab, "CD")
+  tab.reload()
+  expect threads(tab).size == 3 and notice(tab) == ""
+}
+
+test "a tab that's ahead tells of damage, keeps its text and saves its moves" {
+  tab = open_tab("/")
+  finish_pip(tab, "")
+  visit(tab, "Mabel")
+  while_full(tab, () => draw(tab, "AB"))
+  damaged = (tab.stored(:local, "progress") else "").replace("was_hinted", "was_minted")
+  tab.store(:local, "progress", damaged, is_heard: each(true, false))
+  draw(tab, "AC")
+  tab.reload()
+  expect notice(tab) == "Part of your save couldn’t be read. Pip’s game was lost."
+  expect threads(tab).size == 2 and tab.stored(:local, "progress.unread") == damaged
+}
+
+test "a Dismiss that wasn't saved outlasts another tab's move, but doesn't hide a new loss" {
+  tab = open_tab("/")
+  tab.store(:local, "progress", "first")
+  draw(tab, "AB")
+  other = open_tab("/")
+  visit(other, "Mabel")
+  while_full(tab, () => {
+    draw(tab, "AC CD")
+    tab.click(css(".losses button"))
+  })
+
+  is_damaged_again = each(true, false)
+  if is_damaged_again { tab.store(:local, "progress", "second") } else { draw(other, "AB") }
+  draw(tab, "BD")
+  tab.reload()
+  expect notice(tab).is_empty() == not is_damaged_again
 }
 
 type Pair = ab | ac | cd

@@ -112,6 +112,36 @@ pub fn Progress.dismiss(edit self, shown: [Loss]) {
   if @losses == shown { @losses.clear() }
 }
 
+fn Progress.entry_at(self, level: Level) -> Entry? { @entries.first_where(it => it.level == level) }
+
+// Adds what a tab couldn't save to this newer save. The tab last saw `base`, and has since made it
+// into `own`. Where both have changed the same thing, this save wins.
+pub fn Progress.merge(edit self, base: Progress, own: Progress) {
+  if own == base { return }
+  if @level == base.level { @level = own.level }
+  if @last_wild == base.last_wild { @last_wild = own.last_wild }
+
+  // If entries have gone, the same words tell of a new loss, which hasn't been dismissed.
+  if @losses == base.losses and @entries.size >= base.entries.size { @losses = own.losses }
+  unchanged = Set.of(base.entries)
+  for entry in own.entries {
+    if not unchanged.has(entry) { @merge_entry(entry.level, base, own) }
+  }
+}
+
+// Stars and a crown were earned, whichever game wins.
+fn Progress.merge_entry(edit self, level: Level, base: Progress, own: Progress) {
+  var game = (own.entry_at(level) else return).game
+  if @entry_at(level) is some(saved) and @game_at(level) != base.game_at(level) {
+    game = saved.game
+  }
+
+  best_stars = max(@best_stars(level), own.best_stars(level))
+  has_crown = @has_crown(level) or own.has_crown(level)
+  @entries.retain(entry => entry.level != level)
+  @entries.push(Entry { level, game, best_stars, has_crown })
+}
+
 // The parts of one entry of a damaged save. Each is none if it can't be read.
 // An older entry's `has_crown` is `some(none)`, since it had no record to lose.
 pub data Remains { level: Level?, game: SavedGame?, best_stars: Int?, has_crown: Bool?? }

@@ -1,4 +1,5 @@
 // The game that's being played, and the player's moves in it.
+import json
 import storage
 import ./doubt { settled_by_each }
 import ./game { Game, Verdict }
@@ -16,11 +17,14 @@ import ./timing { Foot, Link }
 
 const save_key = "progress"
 
-live slot = storage.slot(save_key, Progress(), on.outside_change: catch_up())
+live slot = storage.slot(save_key, Progress(), on.outside_change: read_again())
 
-// The slot reports only the outside changes that it can read.
-live damage_watch = storage.watch(save_key, on.outside_change: mend())
-pub live saved = @slot.value
+// The slot reports only the outside changes that it can read, and none after a save has failed.
+live save_watch = storage.watch(save_key, on.outside_change: read_again())
+
+// The save as this tab last read or wrote it, and then with any moves that there was no room for.
+var stored = @slot.value
+pub var saved = @slot.value
 
 pub var level = @saved.level
 pub var game = @saved.game_at(@level)
@@ -28,7 +32,7 @@ pub var holds = Holds(@game.puzzle.patience)
 
 tested claim @holds.patience == @game.puzzle.patience
 
-// The game on the screen is the one that a reload would bring back.
+// The game on the screen is the one that a reload would bring back, once it's been saved.
 tested claim @game == @saved.game_at(@level)
 
 var history = History()
@@ -63,7 +67,7 @@ pub live take_number = @game.find_take(@holds.held)
 pub live heard = @take_number.map(number => @game.heard(number))
 
 task mend_on_opening {
-  mend()
+  read_again()
   @level = @saved.level
   catch_up()
 }
@@ -74,20 +78,37 @@ task record_crowns {
   change_save(it => it.judge_crowns())
 }
 
-// Puts what can be read of a damaged save in its place. The slot keeps a copy of the damaged text
-// first. If it can't save, it holds on to the moves made since, which mending again would undo.
-fn mend() {
+// Takes in what other tabs have saved, and puts what can be read of a damaged save in its place.
+fn read_again() {
   @slot.read_again()
-  if not @slot.is_unreadable or @slot.has_failed { return }
-  damaged = Storage.get(:local, save_key) else return
-  @slot.set(Progress.salvaged(read_wreck(damaged)))
+  if not @slot.is_unreadable and not @slot.has_failed { return take_in(@slot.value) }
+  text = Storage.get(:local, save_key) else return take_in(Progress())
+  if json.try_decode<Progress>(text) is some(latest) { return take_in(latest) }
+  take_in(Progress.salvaged(read_wreck(text)))
+  write()
+}
+
+// The unsaved moves wait for this tab's next one, since the other tab may be about to save again.
+fn take_in(latest: Progress) {
+  if latest == @stored { return }
+  var merged = copy latest
+  merged.merge(@stored, @saved)
+  (@stored, @saved) = (latest, merged)
   catch_up()
 }
 
-// Every change goes through here, since this tab may not have been told of damage.
+// The slot keeps a copy of a damaged text first, and tells the player if it can't save.
+fn write() {
+  @slot.set(@saved)
+  if not @slot.has_failed { @stored = @saved }
+}
+
+// Every change goes through here, since this tab may not have been told of damage or of a move.
 fn change_save<R: Owned>(change: pure fn(edit Progress) -> R) -> R {
-  mend()
-  @slot.change(change)
+  read_again()
+  answer = change(edit @saved)
+  write()
+  answer
 }
 
 pub fn dismiss_losses() {
@@ -123,9 +144,9 @@ fn begin(next: Game) {
   @holds = Holds(next.puzzle.patience)
 }
 
-// Saves the game that a move leads to, and shows it. If another tab has moved first, the slot calls
-// `catch_up` and this returns false. The move is then dropped, since the player chose it without
-// seeing that game. `change` is what Undo would take back, if anything.
+// Saves the game that a move leads to, and shows it. If another tab has moved first, this shows its
+// game and returns false. The move is then dropped, since the player chose it without seeing that
+// game. `change` is what Undo would take back, if anything.
 fn advance(next: Game, change: Change? = none) -> Bool {
   (played_level, shown) = (@level, @game)
   is_recorded = change_save(it => it.record(played_level, shown, next))
