@@ -1,9 +1,13 @@
-"""Opens the built page in Chromium with a script added, for the scripts beside this one."""
+"""Opens the built page in Chromium, for the scripts beside this one."""
+import contextlib
+import fcntl
 import functools
 import http.server
+import json
 import os
 import pathlib
 import queue
+import select
 import shutil
 import signal
 import subprocess
@@ -19,14 +23,9 @@ async function until(find) {
 """
 
 
-def run(script):
-    """Returns what the script posts to /result. Skips the test if there's no Chromium."""
-    chromium = os.environ.get("CHROME_PATH") or shutil.which("chromium")
-    if not chromium:
-        pathlib.Path(os.environ["SKIP_FILE"]).write_text("Chromium isn't installed.")
-        sys.exit()
-
-    results = queue.Queue()
+@contextlib.contextmanager
+def serve(script, results):
+    """Gives the address of the page, with a script added. What's posted there goes in `results`."""
 
     class Site(http.server.SimpleHTTPRequestHandler):
         def do_GET(self):
@@ -54,17 +53,117 @@ def run(script):
     handler = functools.partial(Site, directory=os.environ["SITE"])
     server = http.server.ThreadingHTTPServer(("127.0.0.1", 0), handler)
     threading.Thread(target=server.serve_forever, daemon=True).start()
+    yield f"http://127.0.0.1:{server.server_port}/"
+    server.shutdown()
+
+
+@contextlib.contextmanager
+def launch(*arguments, **options):
+    """Skips the test if there's no Chromium."""
+    chromium = os.environ.get("CHROME_PATH") or shutil.which("chromium")
+    if not chromium:
+        pathlib.Path(os.environ["SKIP_FILE"]).write_text("Chromium isn't installed.")
+        sys.exit()
+
     with tempfile.TemporaryDirectory(ignore_cleanup_errors=True) as profile:
         # Chromium's own sandbox doesn't start as root, and it only opens this project's page.
         browser = subprocess.Popen(
             [chromium, "--headless", "--no-sandbox", "--disable-background-networking",
-             f"--user-data-dir={profile}", "--remote-debugging-port=0",
-             f"http://127.0.0.1:{server.server_port}/"],
-            stdout=subprocess.DEVNULL, stderr=subprocess.DEVNULL, start_new_session=True)
+             f"--user-data-dir={profile}", *arguments],
+            stdout=subprocess.DEVNULL, stderr=subprocess.DEVNULL, start_new_session=True, **options)
+        try:
+            yield
+        finally:
+            os.killpg(browser.pid, signal.SIGKILL)
+            browser.wait()
+
+
+def run(script):
+    """Returns what the script posts to /result."""
+    results = queue.Queue()
+    with serve(script, results) as address, launch("--remote-debugging-port=0", address):
         try:
             return results.get(timeout=50)
         except queue.Empty:
             sys.exit("The page sent nothing back.")
-        finally:
-            os.killpg(browser.pid, signal.SIGKILL)
-            browser.wait()
+
+
+PLAYER = """
+const all = selector => [...document.querySelectorAll(selector)];
+const texts = selector => all(selector).map(it => it.innerText.trim());
+const frame = () => new Promise(done => requestAnimationFrame(() => setTimeout(done)));
+const button = label => all("button").find(it => (it.ariaLabel ?? it.innerText.split("\\n")[0].trim()) == label);
+
+async function press(...labels) {
+  for (const label of labels) {
+    button(label).click();
+    await frame();
+  }
+}
+
+const draw = pairs => press(...[...pairs.replaceAll(" ", "")].map(name => `Thread ${name}`));
+
+async function type(selector, value) {
+  const field = document.querySelector(selector);
+  field.value = value;
+  field.dispatchEvent(new Event("input", { bubbles: true }));
+  await frame();
+}
+"""
+
+
+@contextlib.contextmanager
+def open_tab(script=""):
+    """Gives a Tab, for what a page can't do to itself, such as changing the browser's settings."""
+    (their_input, commands), (replies, their_output) = os.pipe(), os.pipe()
+
+    # Chromium reads commands from descriptor 3, and answers on 4.
+    def hand_over():
+        moved = [fcntl.fcntl(end, fcntl.F_DUPFD_CLOEXEC, 10) for end in (their_input, their_output)]
+        os.dup2(moved[0], 3)
+        os.dup2(moved[1], 4)
+
+    with launch("--remote-debugging-pipe", preexec_fn=hand_over, close_fds=False):
+        with serve(PLAYER + script, queue.Queue()) as address:
+            yield Tab(commands, replies, address)
+
+
+class Tab:
+    """Drives the page by the DevTools protocol."""
+
+    def __init__(self, commands, replies, address):
+        self.commands, self.replies, self.address = commands, replies, address
+        self.unread, self.sent, self.session = b"", 0, {}
+        target = self.send("Target.createTarget", url="about:blank")
+        self.session = self.send("Target.attachToTarget", flatten=True, **target)
+        self.reload()
+
+    def send(self, method, **params):
+        self.sent += 1
+        with open(self.commands, "wb", closefd=False) as pipe:
+            pipe.write(json.dumps({"id": self.sent, "method": method, "params": params, **self.session}).encode() + b"\0")
+        while True:
+            while b"\0" not in self.unread:
+                assert select.select([self.replies], [], [], 50)[0], f"Chromium didn't answer {method}."
+                self.unread += os.read(self.replies, 1 << 20)
+            message, self.unread = self.unread.split(b"\0", 1)
+            reply = json.loads(message)
+            if reply.get("id") == self.sent:
+                assert "error" not in reply, reply
+                return reply["result"]
+
+    def ask(self, expression):
+        """Runs JavaScript in the page, and waits for its value."""
+        reply = self.send("Runtime.evaluate", expression=expression, replMode=True, awaitPromise=True, returnByValue=True)
+        assert "exceptionDetails" not in reply, (expression, reply["exceptionDetails"])
+        return reply["result"].get("value")
+
+    def reload(self):
+        self.send("Page.navigate", url=self.address)
+        self.ask("""
+            while (!document.querySelector(".score")) await new Promise(done => setTimeout(done, 10));
+            await frame()""")
+
+    def start_afresh(self):
+        self.ask("localStorage.clear()")
+        self.reload()
