@@ -102,7 +102,7 @@ Nothing is proved about the views, the gestures, the browser's storage, the synt
 - If the page can't read which centipede was open, it opens Pip, and if it can't read the last wild number, that's 1. Neither brings a notice. A page that's already open stays on its centipede.
 - If the text isn't JSON, as when it's cut short or a quote is missing anywhere in it, everything starts afresh. Every game does if the list of entries can't be read.
 - A notice says what was lost. It stays, in every tab and through reloads, until it's dismissed.
-- What's left is saved as soon as the damage is met, even in a page that's open and still showed the lost game. The damaged text is first kept whole under `progress.unread`, and later ones under `progress.unread.2` and so on. If there's no room for that, nothing is saved, the page says so, and a reload brings the notice back.
+- What's left is saved as soon as the damage is met, even in a page that's open and still showed the lost game. The damaged text is first kept whole under `progress.unread`, and later ones under `progress.unread.2` and so on. Half a surrogate pair is damage like any wrong letter, but the copy has U+FFFD in its place. If there's no room for that, nothing is saved, the page says so, and a reload brings the notice back.
 - A save that can be read as a whole opens with no notice, even if it has been changed. So the page can't tell when an entry has been removed, or given another centipede's name.
 
 ## The code

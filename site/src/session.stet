@@ -99,6 +99,12 @@ fn take_in(latest: Progress) {
 
 // The slot keeps a copy of a damaged text first, and tells the player if it can't save.
 fn write() {
+  // Half a surrogate pair is read as U+FFFD, and the slot won't replace a text that isn't the one
+  // that it read. So the stand-in is stored first.
+  if Storage.get(:local, save_key) is some(text) and text.contains("\u{FFFD}") {
+    _ = Storage.set(:local, save_key, text)
+  }
+
   @slot.set(@saved)
   if not @slot.has_failed { @stored = @saved }
 }
