@@ -1,5 +1,5 @@
 import test_tabs { BrowserTab, css, open_blank_tab, open_tab, role }
-import ./helpers { SilentSpeaker, draw, notice }
+import ./helpers { SilentSpeaker, draw, finish_pip, notice }
 import ./speaker { Speaker }
 
 with test_tabs, Speaker = SilentSpeaker {}
@@ -213,16 +213,61 @@ test "two tabs tell of one loss once, and either can dismiss it" {
 }
 
 test "a text that isn't a save loses everything, and says so" {
-  tab = opened(each("", "null", "[]", `"progress"`, `{"entries":"x"}`, `{"level":7}`))
+  tab = opened(
+    each(
+      "",
+      "null",
+      "[]",
+      `"progress"`,
+      `{"entries":"x"}`,
+      `{"level":7}`,
+      "\{}",
+      `{"entries":null}`,
+    )
+  )
   expect open_name(tab) == "Pip" and notice(tab) == all_lost
   tab.click("Dismiss")
   tab.reload()
   expect notice(tab) == ""
 }
 
+test "a save with no list of entries is kept and told of, and later moves are saved" {
+  tab = open_tab("/")
+  finish_pip(tab, "")
+  visit(tab, "Mabel")
+  draw(tab, "AB AC")
+  save = tab.stored(:local, "progress") else panic("nothing is saved")
+  without_list = save.cut_text(`"entries"`).0 + `"entries":null,"losses":[]}`
+  damaged = each(swapped(save, `"entries"`, `"entrier"`), without_list)
+  tab.store(:local, "progress", damaged, is_heard: false)
+  tab.reload()
+  expect notice(tab) == all_lost and tab.stored(:local, "progress.unread") == damaged
+  visit(tab, "Pip")
+  draw(tab, "AB")
+  tab.reload()
+  expect threads(tab) == ["B waits for A"] and notice(tab) == all_lost
+  tab.click("Dismiss")
+  tab.reload()
+  expect notice(tab) == ""
+}
+
+test "an empty list of entries isn't damage" {
+  tab = open_tab("/")
+  visit(tab, "Mabel")
+  tab.reload()
+  expect open_name(tab) == "Mabel" and notice(tab) == "" and tab.stored_keys(:local) == ["progress"]
+}
+
+test "a save from before there was a list of losses isn't damaged" {
+  tab = opened(swapped(sound_save(), `,"losses":[]`, ""))
+  visit(tab, "Pip")
+  expect tab.is_visible("An even roll!") and starred(tab) == ["Pip ★★★"]
+  expect notice(tab) == "" and tab.stored_keys(:local) == ["progress"]
+}
+
 test "a forged save that can be read has no notice" {
   forged = swapped(sound_save(), `"pauses":[2,2,4,2]`, `"pauses":[77],"x":1,"x":2`)
-  tab = opened(each(forged, "\{}", `{"entries":null}`))
+  tab = opened(each(forged, `{"entries":[]}`))
   draw(tab, "AB")
   expect notice(tab) == "" and tab.stored(:local, "progress.unread") is none
 }
