@@ -58,7 +58,7 @@ data Faults { level: Fault? = none, last_wild: Fault? = none, entries: [EntryFau
 // An entry with no record of a crown is just an older one.
 fn EntryFaults.spoils_crown(self) -> Bool { @crown is not none and @crown != Fault.missing }
 
-fn save_with(faults: Faults) -> Text {
+fn save_with(faults: Faults, list_fault: Fault? = none) -> Text {
   var entries = List<Text>()
   for index, centipede in centipedes {
     entry = faults.entries[index]
@@ -75,7 +75,7 @@ fn save_with(faults: Faults) -> Text {
   object(
     member("level", `{"band":"juno"}`, faults.level)
       + member("last_wild", "43", faults.last_wild)
-      + member("entries", "[{entries.join(",")}]", none)
+      + member("entries", "[{entries.join(",")}]", list_fault)
   )
 }
 
@@ -150,4 +150,15 @@ test "whatever is damaged, and however it's met, the rest is kept and each loss 
   expect kept.last_wild == if faults.last_wild is none { 43 } else { 1 }
   is_readable = json.try_decode<Progress>(damaged) is not none
   expect tab.stored(:local, "progress.unread") == if is_readable { none } else { some(damaged) }
+}
+
+test "however the list of entries is damaged, and however it's met, that's told and kept" {
+  set_time_limit(120s)
+  fault = each(Fault.all)
+  damaged = save_with(Faults { entries: [EntryFaults {}; 3] }, list_fault: fault)
+  tab = meet(damaged, each(Meeting.all))
+
+  // A deep nest is still a list, of one entry that has no name.
+  words = if fault is :too_deep { "One centipede’s game" } else { "everything in it was lost" }
+  expect notice(tab).contains(words) and tab.stored(:local, "progress.unread") == damaged
 }
