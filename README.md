@@ -100,7 +100,7 @@ Nothing is proved about the views, the gestures, the browser's storage, the synt
 - An entry with no record of a crown is taken for an older one, and brings no notice. Its game is judged, and the record written, when it first shows in the lineup. So an older wild game that's damaged before it's been called up again loses a crown that was never shown.
 - An entry is dropped and counted if its name can't be read, or if it's damaged and has the name of another that's kept.
 - If the page can't read which centipede was open, it opens Pip, and if it can't read the last wild number, that's 1. Neither brings a notice. A page that's already open stays on its centipede.
-- If the text isn't JSON, as when it's cut short or a quote is missing anywhere in it, everything starts afresh. Every game does if the list of entries can't be read.
+- If the text isn't JSON, as when it's cut short or a quote is missing anywhere in it, everything starts afresh. Every game does if the list of entries is missing, misnamed, null or otherwise can't be read. An empty list is sound.
 - A notice says what was lost. It stays, in every tab and through reloads, until it's dismissed.
 - What's left is saved as soon as the damage is met, even in a page that's open and still showed the lost game. The damaged text is first kept whole under `progress.unread`, and later ones under `progress.unread.2` and so on. Half a surrogate pair is damage like any wrong letter, but the copy has U+FFFD in its place. If there's no room for that, nothing is saved, the page says so, and a reload brings the notice back.
 - A save that can be read as a whole opens with no notice, even if it has been changed. So the page can't tell when an entry has been removed, or given another centipede's name.

@@ -35,6 +35,8 @@ pub Progress is Json
 
 pub fn Progress.new() -> Progress { Progress {} }
 
+pub fn Progress.has_entries(self) -> Bool { not @entries.is_empty() }
+
 pub fn Progress.visit(edit self, level: Level) {
   claim @entries == old @entries and @losses == old @losses
 

@@ -1,8 +1,15 @@
-// Reads what it can of a save that can't be read as a whole.
+// Reads a save, or what it can of one that can't be read as a whole.
 import json { Json, Node }
 import ./game { SavedGame }
 import ./levels { Level, WildNumber }
-import ./progress { Loss, Remains, Wreck }
+import ./progress { Loss, Progress, Remains, Wreck }
+
+// Returns none if the save is damaged. A list of entries that's missing or null would be decoded as
+// an empty one, so an empty one has to be found in the text.
+pub fn read_save(text: Str) -> Progress? {
+  progress = try json.try_decode<Progress>(text)
+  if progress.has_entries() or read_wreck(text).entries is not none { progress } else { none }
+}
 
 pub fn read_wreck(text: Str) -> Wreck {
   // A repeated name or a deep nest spoils only the part that it's in.

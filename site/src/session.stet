@@ -1,5 +1,4 @@
 // The game that's being played, and the player's moves in it.
-import json
 import storage
 import ./doubt { settled_by_each }
 import ./game { Game, Verdict }
@@ -11,13 +10,13 @@ import ./music
 import ./pen
 import ./player
 import ./progress { Progress }
-import ./salvage { read_wreck }
+import ./salvage { read_save, read_wreck }
 import ./snails
 import ./timing { Foot, Link }
 
 const save_key = "progress"
 
-live slot = storage.slot(save_key, Progress(), on.outside_change: read_again())
+live slot = storage.slot(save_key, Progress(), from_text: read_save, on.outside_change: read_again())
 
 // The slot reports only the outside changes that it can read, and none after a save has failed.
 live save_watch = storage.watch(save_key, on.outside_change: read_again())
@@ -83,7 +82,7 @@ fn read_again() {
   @slot.read_again()
   if not @slot.is_unreadable and not @slot.has_failed { return take_in(@slot.value) }
   text = Storage.get(:local, save_key) else return take_in(Progress())
-  if json.try_decode<Progress>(text) is some(latest) { return take_in(latest) }
+  if read_save(text) is some(latest) { return take_in(latest) }
   take_in(Progress.salvaged(read_wreck(text)))
   write()
 }
