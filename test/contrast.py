@@ -51,7 +51,25 @@ function lines(selector) {
     return [...range.getClientRects()].filter(box => box.width > 1).map(box => [node.data, spread(box)]);
   });
 }
+
+const sheet = new CSSStyleSheet();
+document.adoptedStyleSheets = [sheet];
+const restyle = rules => sheet.replaceSync(`* { transition: none !important } ${rules}`);
+const kindOf = element => [element.tagName, ...element.classList].filter(it => !it.startsWith("foot-")).join(".");
+const shapes = () => all(".score *, .legend *").filter(it => !it.textContent);
+
+// The most that the two pictures differ in an element's box.
+const difference = element =>
+  Math.max(...points(element.getBoundingClientRect()).map(at => contrast(light("page", ...at), light("without", ...at))));
 """
+
+# A take, one that's still playing, the tuning of ten feet, and a finish.
+SCENES = [
+    'await draw("AB"); await press("Mute", "Hold C", "Listen", "Stop")',
+    'await draw("AB AC CD"); await press("Hold A", "Hold B", "Listen")',
+    'await press("Maestro"); await draw("BC AD BD AE BF EF CG CH FH DI GI HJ"); await press("Check", "Lengthen B", "Listen")',
+    'await draw("AB AC CD"); await press("Check", "Hint")',
+]
 
 
 def set_theme(tab, theme):
@@ -103,8 +121,52 @@ def check_tuning(tab):
     assert marked(tab, 4, range(1, 12), 4, 3) == [2, 4, 7, 9], "the last row lacks a beat"
 
 
+def painted(tab):
+    """How plain each shape in the score is, by kind, as found by hiding that kind."""
+    look(tab)
+    found = {}
+    for kind in tab.ask("[...new Set(shapes().map(kindOf))]"):
+        tab.ask(f'restyle("{kind} {{ visibility: hidden }} {kind} > * {{ visibility: visible }}")')
+        look(tab, "without")
+        found[kind] = tab.ask(f'restyle(""); shapes().filter(it => kindOf(it) == "{kind}").map(difference)')
+
+    return found
+
+
+def faults_in(tab, moves):
+    """Whatever shows in the ordinary look, and is lost or faint in a contrast theme."""
+    set_theme(tab, None)
+
+    # A copy of the page keeps still, even while the fill plays.
+    play(tab, moves + '; const [main] = all("main"); main.replaceWith(main.cloneNode(true)); restyle("")')
+    ordinary = painted(tab)
+    for theme in THEMES:
+        set_theme(tab, theme)
+        for kind, contrasts in painted(tab).items():
+            # The grid is only a guide, which mustn't be taken for the gold lines.
+            least = 1.5 if "track" in kind else PLAIN
+            if any(before > 1 and now < least for before, now in zip(ordinary[kind], contrasts)):
+                yield f"{theme}: {kind}"
+
+        # A theme has its own faint color for what's disabled, and the stage keeps its ordinary look.
+        for text, contrast in tab.ask('lines("main :not(:disabled, :disabled *, .stage *)")'):
+            if contrast < READABLE:
+                yield f"{theme}: {text}"
+
+        icons = 'all("main svg:not(:disabled *, .stage *)").map(it => [kindOf(it.parentNode), spread(it.getBoundingClientRect())])'
+        yield from (f"{theme}: the icon in {owner}" for owner, contrast in tab.ask(icons) if contrast < PLAIN)
+        for state in ["changed", "unheard"]:
+            if tab.ask(f'window.shown = all(".score .{state}")[0]; shown?.classList.toggle("{state}")') is not None:
+                look(tab, "without")
+                tab.ask(f'shown.classList.add("{state}")')
+                if tab.ask("difference(shown)") < PLAIN:
+                    yield f"{theme}: what's {state} looks like what isn't"
+
+
 with chromium.open_tab(VIEWER) as tab:
-    tab.send("Emulation.setDeviceMetricsOverride", width=1000, height=900, deviceScaleFactor=1, mobile=False)
+    tab.send("Emulation.setDeviceMetricsOverride", width=1000, height=1000, deviceScaleFactor=1, mobile=False)
+    faults = {fault for moves in SCENES for fault in faults_in(tab, moves)}
+    assert not faults, "\n".join(sorted(faults))
     for theme in THEMES:
         print(theme)
         set_theme(tab, theme)
