@@ -88,6 +88,10 @@ Nothing is proved about the views, the gestures, the browser's storage, the synt
 - A tab follows another tab's moves on the same centipede, and drops its own snails and half-drawn thread when it does. A move made before it has caught up is dropped too, and says nothing of itself.
 - A drag belongs to the finger that began it, and other fingers can't end it.
 
+## Contrast themes and larger text
+
+- In a contrast theme (forced colors), the score shows all that it does in the ordinary look. Its marks keep their hues, darkened on a light page. A hold is solid, a wait is striped, a hold that hasn't been heard is hollow, and a changed pause is underlined. The chosen take has the theme's highlight, and the stage keeps its own colors.
+
 ## When storage is full
 
 - Play goes on, and the page says that it couldn't save. Once that's dismissed, it isn't said again until a save has worked and another has failed.

@@ -14,3 +14,6 @@ h1 em { color: var(--gold); }
 
 @media (max-width: 820px) { .desk { grid-template-columns: minmax(0, 1fr); } }
 @media (max-width: 600px) { main { padding-inline: 8px; } }
+@media (forced-colors: active) {
+  .toolbar .icon[aria-pressed="true"]:enabled { background: Highlight; color: HighlightText; }
+}

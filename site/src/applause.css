@@ -10,3 +10,6 @@ li, .crown { display: flex; align-items: center; gap: 12px; margin: 0; color: va
   .earned .star, .crowned .star { animation: spin-in 0.7s ease-out; }
 }
 @keyframes spin-in { from { scale: 0; rotate: -200deg; } }
+@media (forced-colors: active) {
+  .earned :global(svg), .crowned :global(svg) { stroke: CanvasText; }
+}

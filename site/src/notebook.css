@@ -29,3 +29,9 @@ li { margin: 0; }
 .worth { flex-basis: 100%; color: var(--snail); }
 .fit { display: flex; flex-basis: 100%; align-items: center; gap: 5px; color: var(--good); }
 .objection { color: var(--late); }
+
+/* A contrast theme leaves the colors of whatever is chosen to the page. */
+@media (forced-colors: active) {
+  .take[aria-current="true"] { border-color: Highlight; background: Highlight; }
+  .take[aria-current="true"] * { color: HighlightText; }
+}

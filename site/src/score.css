@@ -87,3 +87,41 @@
   font-size: 0.78rem;
 }
 .legend span { display: flex; align-items: center; gap: 6px; }
+
+/* A contrast theme would drop every background, so the marks keep their own hues, darkened on a light
+   page. A gap in the page's color sets a beat or a cue apart from the gold line that it's on. */
+@media (forced-colors: active) {
+  .score, .legend { --lightness: l; --rule: color-mix(in srgb, CanvasText 28%, transparent); }
+  .name, .track, .legend i { forced-color-adjust: none; color: CanvasText; }
+  .track {
+    background-image:
+      linear-gradient(var(--rule), var(--rule)),
+      linear-gradient(90deg, var(--rule) 1px, transparent 1px);
+  }
+
+  .name, i {
+    --hue: var(--foot, CanvasText);
+    --mark: oklch(from var(--hue) var(--lightness) c h);
+  }
+  .held { --hue: var(--snail); }
+  .waited { --hue: var(--late); }
+  .goal { --hue: var(--gold); }
+
+  .name, .beat, .pause, .held, .goal { background: var(--mark); opacity: 1; }
+  .name { color: Canvas; }
+  .beat { z-index: 1; outline: 1px solid Canvas; }
+  .ghost-beat { border-color: CanvasText; }
+  .waited { background: repeating-linear-gradient(120deg, var(--mark) 0 4px, Canvas 4px 7px); }
+  .unheard { border: 1px solid var(--mark); background: Canvas; }
+  .track > .cue {
+    border-color: var(--mark);
+    background: linear-gradient(90deg, Canvas 2px, transparent 2px) border-box;
+  }
+  .playhead { background: Highlight; box-shadow: none; }
+  .stepper.changed button { border: 3px solid Highlight; }
+  .changed b { text-decoration: underline 2px; }
+}
+@media (forced-colors: active) and (prefers-color-scheme: light) {
+  .score, .legend { --lightness: 0.52; }
+  .goal { --lightness: 0.6; }
+}

@@ -16,7 +16,8 @@ import ./timing { Foot, Link }
 
 const save_key = "progress"
 
-live slot = storage.slot(save_key, Progress(), from_text: read_save, on.outside_change: read_again())
+live slot =
+  storage.slot(save_key, Progress(), from_text: read_save, on.outside_change: read_again())
 
 // The slot reports only the outside changes that it can read, and none after a save has failed.
 live save_watch = storage.watch(save_key, on.outside_change: read_again())
