@@ -91,6 +91,7 @@ Nothing is proved about the views, the gestures, the browser's storage, the synt
 ## Contrast themes and larger text
 
 - In a contrast theme (forced colors), the score shows all that it does in the ordinary look. Its marks keep their hues, darkened on a light page. A hold is solid, a wait is striped, a hold that hasn't been heard is hollow, and a changed pause is underlined. The chosen take has the theme's highlight, and the stage keeps its own colors.
+- Until the roll is even, pressing − or + leaves those buttons where they are, at widths from 320 to 1,280 px and font sizes from 16 to 24 px.
 
 ## When storage is full
 

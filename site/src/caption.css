@@ -12,7 +12,11 @@ button { flex: none; }
 }
 .wrong { color: var(--late); }
 
-/* There's room for the longest line, so the controls below don't jump when it changes. */
+/* The words are centered in the room that's kept, so the browser mustn't scroll to follow them. */
+.caption > span { grid-area: 1 / 1; overflow-anchor: none; }
+.room::before { content: attr(data-text); visibility: hidden; }
+
+/* At the usual size there's room for the longest line, so the controls below don't jump. */
 @media (max-width: 1100px) { .caption { min-height: 2.5em; } }
 @media (max-width: 600px) {
   .caption { min-height: 3.75em; font-size: 1rem; }

@@ -14,10 +14,17 @@ pub view Caption() {
       class="caption"
       class.wrong={session.verdict is some(:refuted(_) | :contradicted(_))}
     >
-      match session.phase {
-        :mapping => "{mapping_caption()}"
-        :tuning => "{tuning_caption()}"
-        :rolling => "{session.level.title()} has never sounded better."
+      <span>
+        match session.phase {
+          :mapping => "{mapping_caption()}"
+          :tuning => "{tuning_caption()}"
+          :rolling => "{session.level.title()} has never sounded better."
+        }
+      </span>
+      if session.phase is :tuning {
+        for text in longest_tuning_captions() {
+          <span class="room" aria-hidden="true" data-text={text}></span>
+        }
       }
     </p>
     if session.phase is not :rolling {
@@ -57,22 +64,29 @@ fn first_objection(take_number: Size) -> Text {
   words.objection_sentence(session.game.objections_from(take_number)[0])
 }
 
+const all_changed =
+  "That’s as many pauses as you may change. Put one back to change a different foot."
+
+const tuning_advice = "When a foot moves, the feet that wait for it may move too."
+
 fn tuning_caption() -> Text {
   tuning = session.game.tuning
   if session.undone is some(change) { return words.undo_sentence(change, session.game) }
-  if session.verdict is some(:right) {
-    has_idle = needed_links(session.threads) != session.threads
-    aside = if has_idle { " A dotted thread is real too, but could never be heard." } else { "" }
-    return "That’s how {session.level.title()} does it!{aside} Now cure the stumble."
-  }
-
+  if session.verdict is some(:right) { return praise() }
   if session.hinted is some(foot) {
     return "The snails set {letter(foot)}’s pause to {tuning.pauses[foot]}."
   }
 
-  if tuning.changes() == tuning.allowance() {
-    return "That’s as many pauses as you may change. Put one back to change a different foot."
-  }
+  if tuning.changes() == tuning.allowance() { all_changed } else { tuning_advice }
+}
 
-  "When a foot moves, the feet that wait for it may move too."
+fn praise() -> Text {
+  has_idle = needed_links(session.threads) != session.threads
+  aside = if has_idle { " A dotted thread is real too, but could never be heard." } else { "" }
+  "That’s how {session.level.title()} does it!{aside} Now cure the stumble."
+}
+
+// The caption keeps room for these, so that − and + stay under a finger at any size of text.
+fn longest_tuning_captions() -> List<Text> {
+  [praise(), all_changed, words.undo_sentence(:reset, session.game)]
 }

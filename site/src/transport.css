@@ -1,3 +1,5 @@
 .transport { display: flex; flex-wrap: wrap; align-items: center; gap: 8px 12px; }
-.play { min-width: 6.5rem; min-height: 40px; font-size: 1rem; }
+
+/* With no padding, Listen and Stop both fit this width in any font, so the row wraps the same way. */
+.play { min-width: 6.5rem; min-height: 40px; padding-inline: 0; font-size: 1rem; }
 label { margin: 0; color: var(--faint); }
