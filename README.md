@@ -10,7 +10,7 @@ There are seven centipedes to learn from, and 9,999 wild ones that are called up
 
     stet run --watch      # serves the page
     stet test             # add --browser for the one test that plays real Web Audio
-    stet test --scripts   # also records and times the built page, which needs Python and Chromium
+    stet test --scripts   # also records, times and looks at the built page, which needs Python and Chromium
     stet prove
     stet release          # writes the site to site/dist
 
@@ -65,9 +65,12 @@ The middle column says how much of each rule is proved. A centipede's *cure* is 
 | Stars are earned. | A finished game has one star just when it's within par, one just when it had no wrong guess, and one just when it had no hint (game.stet). Saving a game never lowers its centipede's best stars, and keeps every other centipede's entry (progress.stet). | That the best stars in the lineup are the most that a game has earned, and no more. Each centipede's par, and that its links can be known within par. The last is tested for the seven, and for a sample of the wild ones. |
 | A crown is earned, and kept. | A game earns one just when it has three stars, has nothing in doubt, and used no more takes than the snails' score. Saving a game gives its centipede a crown just when it had one or that game earns one. Writing down an older save's crowns changes nothing else in it (crown.stet, progress.stet). | Looking up a crown, judging an older save's game, and what the finish and the lineup show. |
 | A save brings back the same game. | Even a forged save can't break the limits on takes and pauses, or get past a wrong drawing. Restoring a save forgives no guess or hint that it records (game.stet), though someone who edits theirs can give themselves stars. | That a move is written into the save at all, and that the game comes back exactly. Both are tested after generated moves and in two tabs. A save names its puzzle only by name or number, so a test pins every puzzle. |
-| Damage to one centipede's save costs no other anything. | Mending a save keeps every entry that could be read in full, as it was. A damaged entry keeps whichever of its game, stars and crown could be read, if its name could be read and no other entry has it (progress.stet). | Reading the entries from the text, looking one up, and that the damaged text is kept first. The rule holds only while the text is still JSON: one missing quote or brace loses everything. |
-| Nothing is dropped as unreadable without a word. | Mending a save notes each game, best stars or crown that couldn't be read as a loss. It names the centipede if no other entry has that name, and counts it if the name can't be read. If the list of entries couldn't be read, it notes that everything was lost, and if every entry could, it notes nothing new. A move or a change of centipede keeps the losses, and Dismiss clears only those that it's given (progress.stet). | That the page sees the damage and mends the save, which it doesn't always: a list of entries that's misnamed or null loses every game with no notice. Damage to the list of losses also drops a notice that wasn't dismissed (REVIEWS.md has both). Tests check the notice's words, that it's an alert that fits a phone, and that Dismiss is given the losses that were shown. It hasn't been tried with a real screen reader. |
+| Damage to one centipede's save costs no other anything. | Mending a save keeps every entry that could be read in full, as it was. A damaged entry keeps whichever of its game, stars and crown could be read, if its name could be read and no other entry has it (progress.stet). | Reading the entries from the text, looking one up, and that the damaged text is kept first. test/half_pairs.py checks that half a surrogate pair costs just what a wrong letter does. The rule holds only while the text is still JSON: one missing quote or brace loses everything. |
+| A save whose games can't be found never opens without a notice, and damage that's found is told. | Mending a save notes each game, best stars or crown that couldn't be read as a loss. It names the centipede if no other entry has that name, and counts it if the name can't be read. If the list of entries couldn't be read, it notes that everything was lost, and if every entry could, it notes nothing new. A move or a change of centipede keeps the losses, and Dismiss clears only those that it's given (progress.stet). | That the page sees the damage and mends the save, which is tested for the list of entries and for each part of an entry. Some damage isn't seen, or is undercounted (see Limits). Tests check the notice's words, that it's an alert that fits a phone, and that Dismiss is given the losses that were shown. It hasn't been tried with a real screen reader. |
 | One tab doesn't undo another's work. | A move is accepted just when it was made in the game that's saved, and otherwise the save is left alone (progress.stet). | Looking up the saved game, that every move goes through this check, that the screen then shows the saved game, and that a dropped move shows and plays nothing of itself. A browser can still lose one of two saves that are made within a few milliseconds. |
+| When storage has room, a move that the page accepts is saved, whatever failed before. | Merging a tab's unsaved moves into a newer save gives each centipede that it played this tab's game, unless the newer save has changed that game, which then stays. It keeps the better stars and either crown, leaves every other entry alone, and leaves the list of losses alone if that has changed (progress.stet). | Looking up a game, its stars and its crown, that the page merges the right saves, and that it writes the result. Generated turns in two tabs, with storage full or not, are compared with a plain model. A Dismiss that wasn't saved is only tested. |
+| Whatever the score shows in the ordinary look, it shows in a contrast theme. | Nothing. | test/contrast.py measures each mark, text and icon off the stage, in four scenes and Chromium's two emulated themes. No real contrast theme has been tried. |
+| Pressing − or + doesn't move those buttons. | Nothing. | test/still_buttons.py tries about 90 pairs of width and font size, on three centipedes. No real phone has been tried. |
 
 The proofs are about calls that return, so they don't rule out a panic. `stet prove` says that it assumes that some functions return, such as `Puzzle.play`, `Progress.game_at` and `snails_score`, since claims call them.
 
@@ -84,7 +87,7 @@ Nothing is proved about the views, the gestures, the browser's storage, the synt
 - The original is a take too, so it shows how many pairs it settled. So does a take that the centipede adds.
 - Hint is a button beside Check, which Tab and Enter reach. It has no key of its own, since a slip would cost a star.
 - "Another", and "Next centipede" after the band, may draw any wild centipede from 1 to 9999.
-- Progress is saved, but the sound switches and the snails' places aren't.
+- Progress is saved, within the limits below, but the sound switches and the snails' places aren't.
 - A tab follows another tab's moves on the same centipede, and drops its own snails and half-drawn thread when it does. A move made before it has caught up is dropped too, and says nothing of itself.
 - A drag belongs to the finger that began it, and other fingers can't end it.
 
@@ -106,9 +109,19 @@ Nothing is proved about the views, the gestures, the browser's storage, the synt
 - An entry is dropped and counted if its name can't be read, or if it's damaged and has the name of another that's kept.
 - If the page can't read which centipede was open, it opens Pip, and if it can't read the last wild number, that's 1. Neither brings a notice. A page that's already open stays on its centipede.
 - If the text isn't JSON, as when it's cut short or a quote is missing anywhere in it, everything starts afresh. Every game does if the list of entries is missing, misnamed, null or otherwise can't be read. An empty list is sound.
-- A notice says what was lost. It stays, in every tab and through reloads, until it's dismissed.
+- A notice says what was lost. It stays, in every tab and through reloads, until it's dismissed or its own record is damaged.
 - What's left is saved as soon as the damage is met, even in a page that's open and still showed the lost game. The damaged text is first kept whole under `progress.unread`, and later ones under `progress.unread.2` and so on. Half a surrogate pair is damage like any wrong letter, but the copy has U+FFFD in its place. If there's no room for that, nothing is saved, the page says so, and a reload brings the notice back.
 - A save that can be read as a whole opens with no notice, even if it has been changed. So the page can't tell when an entry has been removed, or given another centipede's name.
+
+## Limits
+
+- Two entries that damage has run together may be counted as one loss.
+- Damage to the list of losses may drop a notice that hadn't been dismissed.
+- A misspelled crown record is taken for an older entry's, and a changed digit may still make a sound save. Either may go unnoticed, though it can cost a crown or undo a finished game.
+- A save that lacks only its last brace loses everything, and says so.
+- A browser that's killed, or two tabs that save at the same moment, may lose the latest moves, with no notice.
+- After "Another", only its number leads back to a wild game, and the page no longer shows that.
+- A tab that has stayed open across a new release won't save over anything that only the new one can read. It says that it couldn't save, until it's reloaded.
 
 ## The code
 

@@ -168,7 +168,7 @@ with chromium.open_tab(VIEWER) as tab:
     faults = {fault for moves in SCENES for fault in faults_in(tab, moves)}
     assert not faults, "\n".join(sorted(faults))
     for theme in THEMES:
-        print(theme)
+        print(f"Pip, in the {theme} theme")
         set_theme(tab, theme)
         check_take(tab)
         check_tuning(tab)
