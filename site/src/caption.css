@@ -14,7 +14,8 @@ button { flex: none; }
 
 /* The words are centered in the room that's kept, so the browser mustn't scroll to follow them. */
 .caption > span { grid-area: 1 / 1; overflow-anchor: none; }
-.room::before { content: attr(data-text); visibility: hidden; }
+.room { visibility: hidden; }
+.room::before { content: attr(data-text); }
 
 /* At the usual size there's room for the longest line, so the controls below don't jump. */
 @media (max-width: 1100px) { .caption { min-height: 2.5em; } }

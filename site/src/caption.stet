@@ -67,8 +67,6 @@ fn first_objection(take_number: Size) -> Text {
 const all_changed =
   "That’s as many pauses as you may change. Put one back to change a different foot."
 
-const tuning_advice = "When a foot moves, the feet that wait for it may move too."
-
 fn tuning_caption() -> Text {
   tuning = session.game.tuning
   if session.undone is some(change) { return words.undo_sentence(change, session.game) }
@@ -77,7 +75,8 @@ fn tuning_caption() -> Text {
     return "The snails set {letter(foot)}’s pause to {tuning.pauses[foot]}."
   }
 
-  if tuning.changes() == tuning.allowance() { all_changed } else { tuning_advice }
+  if tuning.changes() == tuning.allowance() { return all_changed }
+  "When a foot moves, the feet that wait for it may move too."
 }
 
 fn praise() -> Text {
