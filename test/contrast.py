@@ -137,8 +137,12 @@ def faults_in(tab, moves):
     """Whatever shows in the ordinary look, and is lost or faint in a contrast theme."""
     set_theme(tab, None)
 
-    # A copy of the page keeps still, even while the fill plays.
-    play(tab, moves + '; const [main] = all("main"); main.replaceWith(main.cloneNode(true)); restyle("")')
+    # A copy of the page keeps still while the fill plays, and its playhead goes to the same place each time.
+    play(tab, moves + """;
+        const [main] = all("main");
+        main.replaceWith(main.cloneNode(true));
+        all(".playhead")[0]?.style.setProperty("--at", 0.5);
+        restyle("")""")
     ordinary = painted(tab)
     for theme in THEMES:
         set_theme(tab, theme)
