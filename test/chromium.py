@@ -115,6 +115,8 @@ async function type(selector, value) {
 @contextlib.contextmanager
 def open_tab(script=""):
     """Gives a Tab, for what a page can't do to itself, such as changing the browser's settings."""
+    # Scripts run side by side, so this gives way to those that time the page.
+    os.nice(10)
     (their_input, commands), (replies, their_output) = os.pipe(), os.pipe()
 
     # Chromium reads commands from descriptor 3, and answers on 4.
