@@ -58,14 +58,17 @@ def serve(script, results):
 
 
 @contextlib.contextmanager
-def launch(*arguments, **options):
+def launch(*arguments, is_timed=False, **options):
     """Skips the test if there's no Chromium."""
     chromium = os.environ.get("CHROME_PATH") or shutil.which("chromium")
     if not chromium:
         pathlib.Path(os.environ["SKIP_FILE"]).write_text("Chromium isn't installed.")
         sys.exit()
 
-    with tempfile.TemporaryDirectory(ignore_cleanup_errors=True) as profile:
+    with open(__file__) as lock, tempfile.TemporaryDirectory(ignore_cleanup_errors=True) as profile:
+        # Scripts run side by side, so one that times the page waits until it has the only browser.
+        fcntl.flock(lock, fcntl.LOCK_EX if is_timed else fcntl.LOCK_SH)
+
         # Chromium's own sandbox doesn't start as root, and it only opens this project's page.
         browser = subprocess.Popen(
             [chromium, "--headless", "--no-sandbox", "--disable-background-networking",
@@ -78,10 +81,10 @@ def launch(*arguments, **options):
             browser.wait()
 
 
-def run(script):
+def run(script, is_timed=False):
     """Returns what the script posts to /result."""
     results = queue.Queue()
-    with serve(script, results) as address, launch("--remote-debugging-port=0", address):
+    with serve(script, results) as address, launch("--remote-debugging-port=0", address, is_timed=is_timed):
         try:
             return results.get(timeout=50)
         except queue.Empty:
@@ -115,8 +118,6 @@ async function type(selector, value) {
 @contextlib.contextmanager
 def open_tab(script=""):
     """Gives a Tab, for what a page can't do to itself, such as changing the browser's settings."""
-    # Scripts run side by side, so this gives way to those that time the page.
-    os.nice(10)
     (their_input, commands), (replies, their_output) = os.pipe(), os.pipe()
 
     # Chromium reads commands from descriptor 3, and answers on 4.

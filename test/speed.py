@@ -53,7 +53,7 @@ async function press(label) {
 })();
 """
 
-times = json.loads(chromium.run(PLAYER))
+times = json.loads(chromium.run(PLAYER, is_timed=True))
 for name, each in times.items():
     print(f"{name}: at most {max(each):.0f} ms, in {len(each)} presses")
     assert max(each) < MOST_MS, f"{name} is too slow"
