@@ -100,6 +100,7 @@ Nothing is proved about the views, the gestures, the browser's storage, the synt
 
 - Play goes on, and the page says that it couldn't save. Once that's dismissed, it isn't said again until a save has worked and another has failed.
 - Once there's room, the tab's next move or change of centipede saves all of its unsaved moves, beside whatever other tabs have saved. A reload before then loses them.
+- Unsaved games are kept if the save is removed to make room.
 - If another tab saves a different game of the same centipede meanwhile, that game wins and this tab follows it. Damage to the saved game starts it afresh in the same way. Any stars or crown that the unsaved game had earned are kept.
 
 ## When a save is damaged
@@ -121,6 +122,7 @@ Nothing is proved about the views, the gestures, the browser's storage, the synt
 - A save that lacks only its last brace loses everything, and says so.
 - A browser that's killed, or two tabs that save at the same moment, may lose the latest moves, with no notice.
 - After "Another", only its number leads back to a wild game, and the page no longer shows that.
+- On a phone with larger text, the ruler's numbers can run together.
 - A tab that has stayed open across a new release won't save over anything that only the new one can read. It says that it couldn't save, until it's reloaded.
 
 ## The code
