@@ -2,7 +2,7 @@
 import json
 import test_tabs { BrowserTab, css, open_blank_tab }
 import ./game { Game }
-import ./helpers { Move, SilentSpeaker, draw, make_move, notice }
+import ./helpers { Move, SilentSpeaker, draw, make_move, notice, open_name }
 import ./levels { Level }
 import ./progress { Progress }
 import ./speaker { Speaker }
@@ -125,8 +125,7 @@ test "whatever is damaged, and however it's met, the rest is kept and each loss 
   damaged = save_with(faults)
   tab = meet(damaged, meeting)
   if meeting is :on_opening {
-    open_name = tab.texts(css(".lineup [aria-selected=true] span:first-child"))
-    expect open_name == [if faults.level is none { "Juno" } else { "Pip" }]
+    expect open_name(tab) == if faults.level is none { "Juno" } else { "Pip" }
   }
 
   told = notice(tab)

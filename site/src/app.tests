@@ -1,13 +1,14 @@
 import test_tabs { css, open_tab, wait }
 import ./helpers {
-  SilentSpeaker, caption, drum_times, marks, sounding, style_number, times_in, woodblock_times,
+  SilentSpeaker, caption, click_all, drum_times, marks, sounding, style_number, threads, times_in,
+  woodblock_times,
 }
 
 with test_tabs, Speaker = SilentSpeaker {}
 
 test "a snail sits on each held foot, and there are only two snails" {
   tab = open_tab("/")
-  for label in ["Hold A", "Hold B", "Hold D"] { tab.click(label) }
+  click_all(tab, ["Hold A", "Hold B", "Hold D"])
   expect tab.count(css(".snail")) == 2
   expect tab.count(css(".foot-1 .snail")) == 1 and tab.count(css(".foot-3 .snail")) == 1
   expect tab.texts(css(".foot-3 .drum-label")) == ["+3"]
@@ -31,7 +32,7 @@ test "a held fill is played beside the original, and each drum rings on its beat
 
 test "the original can come first, and slowly" {
   tab = open_tab("/")
-  for label in ["Hold D", "Original first", "Slow", "Listen"] { tab.click(label) }
+  click_all(tab, ["Hold D", "Original first", "Slow", "Listen"])
   expect drum_times() == [440, 880, 1540, 1980, 3740, 4180, 4840, 5940]
   expect times_in(:left) == [440, 880, 1540, 1980] and times_in(:right).size == 4
 }
@@ -78,9 +79,7 @@ test "one snail's slider pushes the other's down" {
 
 test "the notebook lists each take once, and plays it again for free" {
   tab = open_tab("/")
-  for label in ["Hold C", "Listen", "Stop", "Listen", "Hold C", "Hold B", "Listen", "Stop"] {
-    tab.click(label)
-  }
+  click_all(tab, ["Hold C", "Listen", "Stop", "Listen", "Hold C", "Hold B", "Listen", "Stop"])
 
   expect tab.texts(css(".take b")) == ["Held B by 3", "Held C by 3", "The original"]
   expect tab.texts(css(".outcome")) == ["No other foot was late", "Late: D +3", "No foot held"]
@@ -93,7 +92,7 @@ test "the notebook lists each take once, and plays it again for free" {
 
 test "a muted fill still plays out in the score" {
   tab = open_tab("/")
-  for label in ["Listen", "Mute", "Hold D", "Listen"] { tab.click(label) }
+  click_all(tab, ["Listen", "Mute", "Hold D", "Listen"])
   wait(2s)
   expect sounding().is_empty() and marks(tab, ".beat") == [2, 4, 7, 12]
 }
@@ -105,7 +104,7 @@ test "the keys do what the help says" {
   expect tab.is_visible("Hold foot A")
   tab.click("Got it")
   for key in ["shift+b", "escape", "shift+a", "shift+c", "j", "c", "l"] { tab.press(key) }
-  expect tab.texts(css(".drawn")) == ["C waits for A"] and drum_times() == [220, 440, 1100, 1320]
+  expect threads(tab) == "AC" and drum_times() == [220, 440, 1100, 1320]
   tab.press("m")
   expect sounding().is_empty()
 }
@@ -113,7 +112,7 @@ test "the keys do what the help says" {
 test "the longest centipede fits a phone" {
   tab = open_tab("/")
   tab.resize(360, 740)
-  for label in ["Maestro", "Hold A", "Hold J"] { tab.click(label) }
+  click_all(tab, ["Maestro", "Hold A", "Hold J"])
   expect not tab.overflows_horizontally(css("html"))
 }
 
@@ -133,7 +132,7 @@ test "the caption leads a newcomer through the first take" {
 
 test "unmuting brings back the rest of the fill" {
   tab = open_tab("/")
-  for label in ["Mute", "Listen"] { tab.click(label) }
+  click_all(tab, ["Mute", "Listen"])
   wait(600ms)
   tab.click("Mute")
   expect sounding().map(note => note.voice) == [:drum(2), :drum(3)]
@@ -144,7 +143,7 @@ test "unmuting brings back the rest of the fill" {
 
 test "a slider cuts the sound off, and leaves a tick for the other snail" {
   tab = open_tab("/")
-  for label in ["Hold A", "Hold C", "Slow", "Listen"] { tab.click(label) }
+  click_all(tab, ["Hold A", "Hold C", "Slow", "Listen"])
   expect woodblock_times() == [440, 880, 1540, 1980] and drum_times() == [1100, 1540, 2860, 3300]
   expect tab.texts(css(".outcome")) == ["Listening…", "No foot held"]
   expect tab.attribute("Ticks to hold A", "max") == "8"

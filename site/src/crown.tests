@@ -1,5 +1,5 @@
 import test_tabs { BrowserTab, css, open_tab }
-import ./helpers { SilentSpeaker, caption, draw, finish_pip, hear }
+import ./helpers { SilentSpeaker, caption, click_all, draw, finish_pip, hear }
 import ./speaker { Speaker }
 
 with test_tabs, Speaker = SilentSpeaker {}
@@ -12,7 +12,7 @@ test "two clever takes crown Pip, and the hint that says to press Check doesn't 
   draw(tab, "AB AC CD")
   tab.click("Hint")
   expect caption(tab).ends_with("Press Check.")
-  for label in ["Check", "Shorten C"] { tab.click(label) }
+  click_all(tab, ["Check", "Shorten C"])
   expect tab.count(css(".earned")) == 3 and tab.count(css(".crowned")) == 1
   expect verdict(tab)
     == ["Crown earned", "Three stars, nothing in doubt, and no more takes than the snails’ 2."]
@@ -23,7 +23,7 @@ test "a lucky guess earns three stars, but leaves a pair in doubt" {
   tab.click("Mabel")
   hear(tab, "A1+B11")
   draw(tab, "AB AC BD CD DE")
-  for label in ["Check", "Lengthen B", "Shorten C", "Shorten C"] { tab.click(label) }
+  click_all(tab, ["Check", "Lengthen B", "Shorten C", "Shorten C"])
   expect tab.count(css(".earned")) == 3 and tab.count(css(".crowned")) == 0
   expect verdict(tab) == ["Crown missed", "1 pair was left in doubt."]
 }
@@ -42,7 +42,7 @@ test "matching the snails by their own hints misses the crown for its star" {
     if caption(tab).ends_with("Press Listen.") { tab.click("Listen") }
   }
 
-  for label in ["Check", "Shorten C"] { tab.click(label) }
+  click_all(tab, ["Check", "Shorten C"])
   expect verdict(tab) == ["Crown missed", "It needs all three stars."]
 }
 

@@ -1,5 +1,5 @@
 import test_tabs { BrowserTab, css, open_blank_tab, open_tab, role }
-import ./helpers { SilentSpeaker, draw, finish_pip, notice }
+import ./helpers { SilentSpeaker, click_all, draw, finish_pip, notice, open_name, threads, visit }
 import ./speaker { Speaker }
 
 with test_tabs, Speaker = SilentSpeaker {}
@@ -11,9 +11,9 @@ const all_lost = "Your save couldn’t be read, so everything in it was lost."
 fn sound_save() -> Text {
   tab = open_tab("/", browser: "sound")
   draw(tab, "AB AC CD")
-  for label in ["Check", "Shorten C", "Otto"] { tab.click(label) }
+  click_all(tab, ["Check", "Shorten C", "Otto"])
   draw(tab, "EF")
-  for label in ["Mabel", "Hold B"] { tab.click(label) }
+  click_all(tab, ["Mabel", "Hold B"])
   tab.type("Ticks to hold B", "4")
   tab.click("Listen")
   tab.stored(:local, "progress") else panic("nothing is saved")
@@ -35,14 +35,6 @@ fn opened(save: Str) -> BrowserTab {
   tab
 }
 
-fn open_name(tab: BrowserTab) -> Text {
-  tab.texts(css(".lineup [aria-selected=true] span:first-child")).join("")
-}
-
-fn visit(tab: BrowserTab, name: Str) { tab.click(css(".lineup [role=tab]", showing: name)) }
-
-fn threads(tab: BrowserTab) -> List<Text> { tab.texts(css(".drawn")) }
-
 // The lineup's entries for the centipedes that have a star.
 fn starred(tab: BrowserTab) -> List<Text> {
   tab.texts(css(".lineup [role=tab]")).filter(label => label.contains("★"))
@@ -54,7 +46,7 @@ fn expect_only_otto_lost(tab: BrowserTab) {
   visit(tab, "Pip")
   expect tab.is_visible("An even roll!")
   visit(tab, "Otto")
-  expect threads(tab).is_empty()
+  expect threads(tab) == ""
   visit(tab, "Mabel")
 }
 
@@ -74,10 +66,10 @@ test "a damaged thread costs only its own centipede's game" {
 test "a centipede whose game is damaged keeps its stars" {
   tab = opened(swapped(sound_save(), `"pauses":[2,2,4,2]`, `"pauses":"x"`))
   visit(tab, "Pip")
-  expect threads(tab).is_empty() and tab.is_visible("0 takes · par 3")
+  expect threads(tab) == "" and tab.is_visible("0 takes · par 3")
   expect starred(tab) == ["Pip ★★★"]
   visit(tab, "Otto")
-  expect threads(tab) == ["F waits for E"]
+  expect threads(tab) == "EF"
   visit(tab, "Mabel")
   expect tab.is_visible("1 take · par 4")
   expect notice(tab) == "Part of your save couldn’t be read. Pip’s game was lost."
@@ -107,13 +99,13 @@ test "a save that's cut short starts everything afresh" {
   cut = save.first_bytes(save.size - 20)
   tab = opened(cut)
   expect open_name(tab) == "Pip" and tab.is_visible("0 takes · par 3")
-  expect threads(tab).is_empty() and starred(tab).is_empty()
+  expect threads(tab) == "" and starred(tab).is_empty()
   draw(tab, "AB")
   expect notice(tab) == all_lost
   tab.click("Dismiss")
   tab.reload()
   expect notice(tab) == ""
-  expect threads(tab) == ["B waits for A"] and tab.stored(:local, "progress.unread") == cut
+  expect threads(tab) == "AB" and tab.stored(:local, "progress.unread") == cut
 }
 
 test "damage that's done while the page is open costs no more" {
@@ -124,7 +116,7 @@ test "damage that's done while the page is open costs no more" {
   draw(tab, "AB")
   expect notice(tab) == otto_lost
   tab.reload()
-  expect threads(tab) == ["B waits for A"]
+  expect threads(tab) == "AB"
   expect_only_otto_lost(tab)
   expect tab.stored(:local, "progress.unread") == damaged
 }
@@ -146,7 +138,7 @@ test "a damaged entry that has another centipede's name doesn't take its place" 
 test "another centipede's damage leaves the snails and a half-drawn thread alone" {
   save = sound_save()
   tab = opened(save)
-  for label in ["Hold C", "Thread A"] { tab.click(label) }
+  click_all(tab, ["Hold C", "Thread A"])
   tab.store(:local, "progress", with_ottos_thread_reversed(save))
   expect tab.count(css(".snail")) == 1 and tab.count(css(".picked")) == 1
 }
@@ -156,7 +148,7 @@ test "a move in a game that's been damaged is dropped, and the game starts afres
   tab = opened(save)
   tab.store(:local, "progress", swapped(save, `"ticks":4`, `"ticks":0`), is_heard: false)
   draw(tab, "AB")
-  expect threads(tab).is_empty() and tab.is_visible("0 takes · par 4")
+  expect threads(tab) == "" and tab.is_visible("0 takes · par 4")
 }
 
 test "with no room for a copy, the damaged text stays where it is and play goes on" {
@@ -167,11 +159,11 @@ test "with no room for a copy, the damaged text stays where it is and play goes 
   tab.visit("/")
   draw(tab, "AB AC")
   expect_only_otto_lost(tab)
-  expect threads(tab).size == 2 and tab.stored(:local, "progress") == damaged
+  expect threads(tab) == "AB AC" and tab.stored(:local, "progress") == damaged
   tab.set_storage_full(false)
   draw(tab, "BD")
   tab.reload()
-  expect threads(tab).size == 3 and tab.stored(:local, "progress.unread") == damaged
+  expect threads(tab) == "AB AC BD" and tab.stored(:local, "progress.unread") == damaged
 }
 
 test "a second damaged text is kept beside the first" {
@@ -209,7 +201,7 @@ test "two tabs tell of one loss once, and either can dismiss it" {
   draw(other, "AC")
   expect notice(one).contains("One centipede’s game") and notice(other) == notice(one)
   other.click("Dismiss")
-  expect notice(one) == "" and threads(one) == ["B waits for A", "C waits for A"]
+  expect notice(one) == "" and threads(one) == "AB AC"
 }
 
 test "a text that isn't a save loses everything, and says so" {
@@ -245,7 +237,7 @@ test "a save with no list of entries is kept and told of, and later moves are sa
   visit(tab, "Pip")
   draw(tab, "AB")
   tab.reload()
-  expect threads(tab) == ["B waits for A"] and notice(tab) == all_lost
+  expect threads(tab) == "AB" and notice(tab) == all_lost
   tab.click("Dismiss")
   tab.reload()
   expect notice(tab) == ""
@@ -282,5 +274,5 @@ test "even a long notice fits a phone, comes into view and covers nothing" {
   expect box.y >= 0.0 and box.height < 200.0 and not tab.overflows_horizontally(css("html"))
   for part in ["main > header", ".game"] { expect not box.overlaps(tab.bounding_box(css(part))) }
   draw(tab, "AB")
-  expect threads(tab) == ["B waits for A"] and notice(tab).contains("Wild No. 60’s games")
+  expect threads(tab) == "AB" and notice(tab).contains("Wild No. 60’s games")
 }

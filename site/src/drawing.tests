@@ -1,5 +1,5 @@
 import test_tabs { css, open_tab, wait }
-import ./helpers { SilentSpeaker, caption, draw, drum_times }
+import ./helpers { SilentSpeaker, caption, click_all, draw, drum_times, threads }
 import ./layout { thread_path }
 import ./notation { links_of }
 import ./speaker { Speaker }
@@ -9,10 +9,10 @@ with test_tabs, Speaker = SilentSpeaker {}
 test "two taps draw a thread in either order, and two more erase it" {
   tab = open_tab("/")
   draw(tab, "DC AB BB AC")
-  expect tab.texts(css(".drawn")) == ["B waits for A", "C waits for A", "D waits for C"]
+  expect threads(tab) == "AB AC CD"
   draw(tab, "BA")
   tab.click("Erase: C waits for A")
-  expect tab.texts(css(".drawn")) == ["D waits for C"]
+  expect threads(tab) == "CD"
   expect tab.attribute(css(".thread"), "d") == thread_path(links_of("CD")[0])
 }
 
@@ -21,7 +21,7 @@ test "a thread can be drawn from the keyboard" {
   tab.press_in("Thread B", "enter")
   expect tab.count(css(".picked")) == 1
   tab.press_in("Thread D", "enter")
-  expect tab.texts(css(".drawn")) == ["D waits for B"] and tab.count(css(".picked")) == 0
+  expect threads(tab) == "BD" and tab.count(css(".picked")) == 0
 }
 
 test "a drag draws a thread only if it ends on another letter" {
@@ -32,7 +32,7 @@ test "a drag draws a thread only if it ends on another letter" {
     tab.point_at(target, 30.0, 30.0)
     expect tab.count(css(".loose")) == 1
     tab.pointer_up()
-    expect tab.texts(css(".drawn")) == ["C waits for A"] and tab.count(css(".loose, .picked")) == 0
+    expect threads(tab) == "AC" and tab.count(css(".loose, .picked")) == 0
   }
 }
 
@@ -45,7 +45,7 @@ test "a touch that's interrupted draws nothing" {
   expect tab.count(css(".drawn, .loose, .picked")) == 0
   tab.tap("Thread A")
   tab.tap("Thread B")
-  expect tab.texts(css(".drawn")) == ["B waits for A"]
+  expect threads(tab) == "AB"
 }
 
 test "a wrong drawing is answered with a take, which the notebook marks until it fits" {
@@ -106,12 +106,12 @@ test "a second finger neither moves a thread nor ends it, wherever it lands" {
   tab.finger_up(finger: 2)
   expect tab.count(css(".loose")) == 1 and tab.count(css(".drawn, .picked")) == 0
   tab.finger_up()
-  expect tab.texts(css(".drawn")) == ["C waits for A"]
+  expect threads(tab) == "AC"
 }
 
 test "the verdict is about the take that's replayed, and goes with the next move" {
   tab = open_tab("/")
-  for label in ["Hold C", "Hold D", "Listen", "Hold C", "Listen"] { tab.click(label) }
+  click_all(tab, ["Hold C", "Hold D", "Listen", "Hold C", "Listen"])
   draw(tab, "AB AC AD")
   tab.click("Thread B")
   tab.click("Check")
@@ -129,7 +129,7 @@ test "a second finger that lands on a letter doesn't take the thread from the fi
   tab.finger_down("Thread D", 30.0, 30.0, finger: 2)
   tab.finger_up(finger: 2)
   tab.finger_up()
-  expect tab.texts(css(".drawn")) == ["C waits for A"] and tab.count(css(".picked")) == 0
+  expect threads(tab) == "AC" and tab.count(css(".picked")) == 0
 }
 
 test "a touch that the browser takes for scrolling leaves a tapped letter alone" {
@@ -140,5 +140,5 @@ test "a touch that the browser takes for scrolling leaves a tapped letter alone"
   tab.finger_move("Hold C", 10.0, -30.0)
   tab.finger_up()
   tab.tap("Thread B")
-  expect tab.texts(css(".drawn")) == ["B waits for A"]
+  expect threads(tab) == "AB"
 }

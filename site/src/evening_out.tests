@@ -1,7 +1,7 @@
 import test_tabs { BrowserTab, css, open_tab, wait }
 import ./helpers {
-  SilentSpeaker, caption, draw, drum_times, marks, sounding, style_number, times_in,
-  woodblock_times,
+  SilentSpeaker, caption, click_all, draw, drum_times, marks, pauses, sounding, style_number,
+  times_in, woodblock_times,
 }
 import ./speaker { Speaker }
 
@@ -20,7 +20,7 @@ test "a right drawing sends the snails off and reveals the pauses" {
   tab = mapped_pip()
   expect caption(tab).starts_with("That’s how Pip does it!")
   expect tab.count(css(".snail")) == 0 and tab.count(css(".thread")) == 3
-  expect tab.texts(css(".stepper b")) == ["2", "2", "5", "2"]
+  expect pauses(tab) == "2 2 5 2"
   expect tab.texts(css(".foot-2 .drum-label")) == ["5"]
   expect marks(tab, ".pause") == [0, 2, 2, 7] and marks(tab, ".pause", "--to") == [2, 4, 7, 9]
   expect marks(tab, ".cue", "--to") == [0, 2, 2, 7]
@@ -49,7 +49,7 @@ test "a changed pause moves its followers, and uses up the allowance until it's 
 
 test "with Original first, the stumble comes before the tuned fill" {
   tab = mapped_pip()
-  for label in ["Lengthen C", "Original first", "Listen"] { tab.click(label) }
+  click_all(tab, ["Lengthen C", "Original first", "Listen"])
   expect times_in(:left) == [220, 440, 770, 990] and times_in(:right) == [1870, 2090, 2530, 2750]
 }
 
@@ -96,7 +96,7 @@ test "a pause stops at 9, the score makes room for it, and the caption says why 
 
 test "changing a pause cuts the sound off, but a snail's key no longer does anything" {
   tab = mapped_pip()
-  for label in ["Lengthen A", "Slow", "Listen"] { tab.click(label) }
+  click_all(tab, ["Lengthen A", "Slow", "Listen"])
   tab.press("c")
   expect drum_times() == [660, 1100, 1760, 2200] and tab.count(css(".snail")) == 0
   tab.click(each("Lengthen A", "Put pauses back"))
@@ -117,7 +117,7 @@ test "one take over par loses its star, here and in the lineup" {
   }
 
   draw(tab, "AB AC CD")
-  for label in ["Check", "Shorten C"] { tab.click(label) }
+  click_all(tab, ["Check", "Shorten C"])
   expect tab.texts(css(".earned")) == ["No wrong guesses", "No hints"]
   expect tab.texts(css(".stars")) == ["★★"]
 }

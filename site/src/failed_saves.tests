@@ -1,7 +1,7 @@
 // Play goes on while storage is full, so a tab can be ahead of the save.
 import json
 import test_tabs { BrowserTab, css, open_tab, wait }
-import ./helpers { SilentSpeaker, draw, finish_pip, notice }
+import ./helpers { SilentSpeaker, click_all, draw, finish_pip, notice, pauses, threads, visit }
 import ./levels { Level }
 import ./notation { links_of }
 import ./progress { Progress }
@@ -10,10 +10,6 @@ import ./timing { Link }
 import ./words { link_sentence }
 
 with test_tabs, Speaker = SilentSpeaker {}
-
-fn visit(tab: BrowserTab, name: Str) { tab.click(css(".lineup [role=tab]", showing: name)) }
-
-fn threads(tab: BrowserTab) -> List<Text> { tab.texts(css(".drawn")) }
 
 fn while_full(tab: BrowserTab, moves: fn()) {
   tab.set_storage_full(true)
@@ -31,24 +27,24 @@ test "once there's room, a move is saved with the earlier ones, beside another t
   wait(1s)
   tab.click("Dismiss")
   draw(tab, "AC CD")
-  for label in ["Check", "Shorten C"] { tab.click(label) }
+  click_all(tab, ["Check", "Shorten C"])
   tab.reload()
   visit(tab, "Pip")
-  expect tab.texts(css(".stepper b")) == ["2", "2", "4", "2"]
+  expect pauses(tab) == "2 2 4 2"
   expect tab.is_visible("An even roll!") and tab.texts(css(".stars")) == ["★★★"]
   visit(tab, "Mabel")
-  expect threads(tab) == ["B waits for A"]
+  expect threads(tab) == "AB"
 }
 
 test "another tab's saved move on the same centipede wins over one that wasn't saved" {
   (tab, other) = (open_tab("/"), open_tab("/"))
   while_full(tab, () => draw(tab, "AB"))
   draw(other, "CD")
-  expect threads(tab) == ["D waits for C"] and tab.is_disabled("Undo")
+  expect threads(tab) == "CD" and tab.is_disabled("Undo")
   draw(tab, "AC")
   expect notice(tab) == ""
   tab.reload()
-  expect threads(tab) == ["C waits for A", "D waits for C"]
+  expect threads(tab) == "AC CD"
 }
 
 test "stars and a crown that weren't saved outlast the other tab's game" {
@@ -56,7 +52,7 @@ test "stars and a crown that weren't saved outlast the other tab's game" {
   while_full(tab, () => finish_pip(tab, "C9 A1+B8"))
   draw(other, "CD")
   draw(tab, "AC")
-  expect threads(other) == ["C waits for A", "D waits for C"]
+  expect threads(other) == "AC CD"
   expect other.name_of(css(".lineup [aria-selected=true]")) == "Pip 3 stars Crown"
 }
 
@@ -68,9 +64,9 @@ test "a tab that's ahead keeps its snails and its steps through a move on anothe
   draw(other, "DE")
   expect tab.count(css(".snail")) == 1
   tab.click("Undo")
-  expect threads(other) == ["E waits for D"]
+  expect threads(other) == "DE"
   visit(other, "Pip")
-  expect threads(other) == ["B waits for A"]
+  expect threads(other) == "AB"
 }
 
 test "a tab that's ahead doesn't save over a move that it wasn't told of" {
@@ -80,7 +76,7 @@ test "a tab that's ahead doesn't save over a move that it wasn't told of" {
   tab.store(:local, "progress", other.stored(:local, "progress"), is_heard: false)
   draw(tab, "AC")
   tab.reload()
-  expect threads(tab) == ["D waits for C"]
+  expect threads(tab) == "CD"
 }
 
 test "moves that weren't saved outlast a save that's removed to make room" {
@@ -90,7 +86,7 @@ test "moves that weren't saved outlast a save that's removed to make room" {
   tab.store(:local, "progress", none, is_heard: each(true, false))
   draw(tab, "CD")
   tab.reload()
-  expect threads(tab).size == 3 and notice(tab) == ""
+  expect threads(tab) == "AB AC CD" and notice(tab) == ""
 }
 
 test "a tab that's ahead tells of damage, keeps its text and saves its moves" {
@@ -103,7 +99,7 @@ test "a tab that's ahead tells of damage, keeps its text and saves its moves" {
   draw(tab, "AC")
   tab.reload()
   expect notice(tab) == "Part of your save couldn’t be read. Pip’s game was lost."
-  expect threads(tab).size == 2 and tab.stored(:local, "progress.unread") == damaged
+  expect threads(tab) == "AB AC" and tab.stored(:local, "progress.unread") == damaged
 }
 
 test "a Dismiss that wasn't saved outlasts another tab's move, but doesn't hide a new loss" {
@@ -182,7 +178,7 @@ test "with room, every move is saved, and gives way only to another tab's on the
       expect progress.game_at(centipedes[index]).drawing == saved[index]
       model = models[index]
       drawn = model.unsaved[model.open] else saved[model.open]
-      expect threads(tabs[index]) == drawn.map(link_sentence).sorted()
+      expect links_of(threads(tabs[index])) == drawn.sorted_by(link => link.follower)
     }
   }
 }

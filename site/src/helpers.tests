@@ -1,3 +1,4 @@
+// What several files of tests share: hearing the page, playing it, reading it and making up games.
 import test_tabs { BrowserTab, css, role }
 import ./game { Game }
 import ./holds { Hold, Holds }
@@ -41,6 +42,15 @@ pub fn marks(tab: BrowserTab, selector: Str, name: Str = "--at") -> List<Int> {
   })
 }
 
+pub fn click_all(tab: BrowserTab, labels: [Str]) {
+  for label in labels { tab.click(label) }
+}
+
+// Chooses a centipede in the lineup, even one whose label has gained stars.
+pub fn visit(tab: BrowserTab, name: Str) { tab.click(css(".lineup [role=tab]", showing: name)) }
+
+pub fn start_over(tab: BrowserTab) { click_all(tab, ["Start over", "Clear and start over"]) }
+
 // Taps the letters of each pair, as in "AB AC".
 pub fn draw(tab: BrowserTab, pairs: Str) {
   for name in pairs.replace(" ", "").chars { tab.click("Thread {name}") }
@@ -60,14 +70,38 @@ pub fn hear(tab: BrowserTab, plan: Str) {
       tab.type("Ticks to hold {letter(hold.foot)}", "{hold.ticks}")
     }
 
-    for label in ["Listen", "Stop"] { tab.click(label) }
+    click_all(tab, ["Listen", "Stop"])
   }
 }
 
 pub fn finish_pip(tab: BrowserTab, plan: Str) {
   hear(tab, plan)
   draw(tab, "AB AC CD")
-  for label in ["Check", "Shorten C"] { tab.click(label) }
+  click_all(tab, ["Check", "Shorten C"])
+}
+
+// The threads that the page lists, written as `draw` takes them.
+pub fn threads(tab: BrowserTab) -> Text {
+  pairs = tab.texts(css(".drawn")).map(said => {
+    [follower, "waits", "for", leader] = said.words().list() else panic("not a thread")
+    "{leader}{follower}"
+  })
+
+  pairs.join(" ")
+}
+
+// As in "2 2 5 2".
+pub fn pauses(tab: BrowserTab) -> Text { tab.texts(css(".stepper b")).join(" ") }
+
+pub fn open_name(tab: BrowserTab) -> Text {
+  tab.texts(css(".lineup [aria-selected=true] span:first-child")).join("")
+}
+
+// What a screen reader calls each centipede in the lineup that has a star or a crown.
+pub fn honored(tab: BrowserTab) -> List<Text> {
+  List
+    .filled_by(8, at => tab.name_of(css(".lineup [role=tab]:nth-child({at + 1})")))
+    .filter(name => name.contains(" "))
 }
 
 pub fn doubt_shown(tab: BrowserTab) -> Text { tab.texts(css(".doubt")).join("") }

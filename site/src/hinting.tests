@@ -1,11 +1,9 @@
 // Hint, as a player who's drawing meets it.
 import test_tabs { BrowserTab, css, open_tab, wait }
-import ./helpers { SilentSpeaker, caption, doubt_shown, draw, hear, sounding }
+import ./helpers { SilentSpeaker, caption, click_all, doubt_shown, draw, hear, sounding, threads }
 import ./speaker { Speaker }
 
 with test_tabs, Speaker = SilentSpeaker {}
-
-fn threads(tab: BrowserTab) -> List<Text> { tab.texts(css(".drawn")) }
 
 // Each snail's foot and ticks.
 fn snails(tab: BrowserTab) -> List<Text> { tab.texts(css(".sliders label > span")) }
@@ -18,12 +16,12 @@ test "hints erase, draw and set the snails, say why, and cost a star that a relo
   tab.click("Hint")
   expect caption(tab)
     == "The snails erased “C waits for B”, since no drawing that fits your notebook joins those two."
-  expect threads(tab) == ["B waits for A"]
-  for thread in ["D waits for C", "D waits for B", "E waits for C", "E waits for B"] {
+  expect threads(tab) == "AB"
+  for (leader, follower) in [("C", "D"), ("B", "D"), ("C", "E"), ("B", "E")] {
     tab.click("Hint")
     expect caption(tab)
-      == "The snails drew “{thread}”, since every drawing that fits your notebook joins those two, directly or through others."
-    expect threads(tab).has(thread)
+      == "The snails drew “{follower} waits for {leader}”, since every drawing that fits your notebook joins those two, directly or through others."
+    expect threads(tab).contains(leader + follower)
   }
 
   for _ in 0..2 {
@@ -31,12 +29,13 @@ test "hints erase, draw and set the snails, say why, and cost a star that a relo
     expect caption(tab)
       == "With 5 pairs in doubt, the snails hold A by 11 and D by 1 to find out more. Press Listen."
     expect snails(tab) == ["Hold A for 11 ticks", "Hold D for 1 tick"]
-    expect tab.is_visible("1 take · par 4") and threads(tab).size == 5 and sounding().is_empty()
+    expect tab.is_visible("1 take · par 4") and sounding().is_empty()
+    expect threads(tab) == "AB BD CD BE CE"
   }
 
   tab.reload()
   draw(tab, "AC DE")
-  for label in ["Check", "Lengthen B", "Shorten C", "Shorten C"] { tab.click(label) }
+  click_all(tab, ["Check", "Lengthen B", "Shorten C", "Shorten C"])
   expect tab.texts(css(".earned")) == ["At most 4 takes (you used 1)", "No wrong guesses"]
 }
 
@@ -47,7 +46,7 @@ test "a hint that only sets the snails costs the star too, and is saved" {
   tab.click("Hint")
   expect not tab.is_visible(warning) and not other.is_visible(warning)
   draw(other, "AB AC CD")
-  for label in ["Check", "Shorten C"] { other.click(label) }
+  click_all(other, ["Check", "Shorten C"])
   expect other.texts(css(".stars")) == ["★★"]
 }
 
@@ -57,7 +56,7 @@ test "two centipedes that have sounded the same get the same snails" {
   var seen = List<List<Text>>()
   for number in ["98", "578"] {
     tab.type("Wild No.", number)
-    for label in ["Go", "Hint"] { tab.click(label) }
+    click_all(tab, ["Go", "Hint"])
     expect doubt_shown(tab) == "32 pairs in doubt"
     seen.push(snails(tab))
   }

@@ -1,6 +1,6 @@
 // A crown is kept as the best stars are.
 import test_tabs { BrowserTab, css, open_blank_tab, open_tab }
-import ./helpers { SilentSpeaker, draw, finish_pip, notice }
+import ./helpers { SilentSpeaker, draw, finish_pip, honored, notice, start_over, visit }
 import ./speaker { Speaker }
 
 with test_tabs, Speaker = SilentSpeaker {}
@@ -29,17 +29,6 @@ fn damage(tab: BrowserTab, sound: Str, damaged: Str) {
   save = tab.stored(:local, "progress") else panic("nothing is saved")
   expect save.contains(sound)
   tab.store(:local, "progress", save.replace(sound, damaged))
-}
-
-// What a screen reader calls each centipede in the lineup that has a star or a crown.
-fn honored(tab: BrowserTab) -> List<Text> {
-  List
-    .filled_by(8, at => tab.name_of(css(".lineup [role=tab]:nth-child({at + 1})")))
-    .filter(name => name.contains(" "))
-}
-
-fn start_over(tab: BrowserTab) {
-  for label in ["Start over", "Clear and start over"] { tab.click(label) }
 }
 
 test "a crown outlasts starting over, a reload, a worse game and damage to its game" {
@@ -82,7 +71,7 @@ test "an older save opens with no notice, and only a game that meets the terms h
   tab = opened(older_save)
   expect notice(tab) == "" and honored(tab) == ["Pip 3 stars Crown", "Mabel 3 stars"]
   expect tab.is_visible("1 pair was left in doubt.")
-  tab.click(css(".lineup [role=tab]", showing: "Pip"))
+  visit(tab, "Pip")
   expect tab.is_visible("Crown earned")
   start_over(tab)
   tab.reload()

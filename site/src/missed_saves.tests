@@ -1,7 +1,9 @@
 // A tab can be behind the save, since the browser may be slow to tell it of another tab's move.
 import json
 import test_tabs { BrowserTab, css, open_blank_tab, role }
-import ./helpers { Move, Moves, SilentSpeaker, caption, draw, make_move, sounding }
+import ./helpers {
+  Move, Moves, SilentSpeaker, caption, draw, make_move, pauses, sounding, start_over,
+}
 import ./levels { Level }
 import ./progress { Progress }
 import ./speaker { Speaker }
@@ -45,7 +47,7 @@ fn operate(tab: BrowserTab, control: Control) {
     :lengthen => click_if_offered(tab, "Lengthen A")
     :put_back => click_if_offered(tab, "Put pauses back")
     :hint => click_if_offered(tab, "Hint")
-    :start_over => for label in ["Start over", "Clear and start over"] { tab.click(label) }
+    :start_over => start_over(tab)
   }
 }
 
@@ -83,11 +85,11 @@ test "a hint that's dropped isn't announced, and isn't charged" {
   var seen = played(Progress(), [(true, :solve)])
   seen.visit(mabel)
   (behind, other) = (opened(seen, "behind"), opened(seen, "other"))
-  expect behind.texts(css(".stepper b")) == ["2", "1", "6", "2", "2"]
+  expect pauses(behind) == "2 1 6 2 2"
   other.click("Lengthen A")
   behind.store(:local, "progress", other.stored(:local, "progress"), is_heard: false)
   behind.click("Hint")
-  expect behind.texts(css(".stepper b")) == ["3", "1", "6", "2", "2"]
+  expect pauses(behind) == "3 1 6 2 2"
   expect caption(behind) == "When a foot moves, the feet that wait for it may move too."
   expect not saved_in(behind).game_at(mabel).was_hinted
 }

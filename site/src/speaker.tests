@@ -1,4 +1,5 @@
 import test_tabs { browser_only, css, open_tab, wait }
+import ./helpers { click_all }
 
 test "a note sounds on its millisecond, after the lead-in" {
   expect seconds_until(Note { at: 0, voice: :cymbal, ear: :both }) == 0.08
@@ -10,7 +11,7 @@ expect pan_of(:left) < 0.0 and pan_of(:both) == 0.0 and pan_of(:right) > 0.0
 test "a real browser's Web Audio accepts the fill" with test_tabs {
   browser_only()
   tab = open_tab("/")
-  for label in ["Hold C", "Listen", "Stop", "Listen"] { tab.click(label) }
+  click_all(tab, ["Hold C", "Listen", "Stop", "Listen"])
   expect tab.is_visible("Stop")
   wait(2s)
   expect tab.texts(css(".late")) == ["3 late", "3 late"]

@@ -1,21 +1,12 @@
 // Undo, as a player meets it.
 import test_tabs { BrowserTab, css, open_tab, role, wait }
-import ./helpers { SilentSpeaker, caption, draw, hear, sounding }
+import ./helpers {
+  SilentSpeaker, caption, click_all, draw, hear, pauses, sounding, start_over, threads,
+}
 import ./notation { letter }
 import ./speaker { Speaker }
 
 with test_tabs, Speaker = SilentSpeaker {}
-
-fn click_all(tab: BrowserTab, labels: [Str]) {
-  for label in labels { tab.click(label) }
-}
-
-// As in "AB AC".
-fn threads(tab: BrowserTab) -> Text {
-  tab.texts(css(".drawn")).map(said => "{said[said.size - 1..]}{said[..1]}").join(" ")
-}
-
-fn pauses(tab: BrowserTab) -> Text { tab.texts(css(".stepper b")).join(" ") }
 
 fn mapped_mabel() -> BrowserTab {
   tab = open_tab("/")
@@ -91,7 +82,7 @@ test "opening another centipede and starting over each clear the steps" {
   draw(tab, each("AC", "AB"))
   click_all(tab, ["Start over", "Cancel"])
   expect tab.is_enabled("Undo")
-  click_all(tab, ["Start over", "Clear and start over"])
+  start_over(tab)
   expect threads(tab) == "" and tab.is_disabled("Undo")
 }
 
@@ -310,7 +301,7 @@ test "another tab's Start over clears the steps, even if there were no threads t
   draw(one, "AB AB")
   if each(true, false) { hear(one, "C3") } else { one.click("Hint") }
   expect one.is_enabled("Undo")
-  click_all(other, ["Start over", "Clear and start over"])
+  start_over(other)
   expect one.is_disabled("Undo")
 }
 

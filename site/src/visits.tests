@@ -1,13 +1,9 @@
 import test_tabs { BrowserTab, css, open_tab, role }
-import ./helpers { SilentSpeaker, caption, draw, sounding }
+import ./helpers { SilentSpeaker, caption, click_all, draw, pauses, sounding, start_over, threads }
 import ./levels { Drummer }
 import ./speaker { Speaker }
 
 with test_tabs, Speaker = SilentSpeaker {}
-
-fn click_all(tab: BrowserTab, labels: [Str]) {
-  for label in labels { tab.click(label) }
-}
 
 test "Mabel's small delay vanishes, and one more tick gets through" {
   tab = open_tab("/")
@@ -43,7 +39,7 @@ test "changing centipede drops what was half done, and keeps the work" {
   expect sounding().is_empty() and tab.count(css(".snail, .picked, .drawn")) == 0
   tab.click("Maestro")
   tab.reload()
-  expect tab.texts(css(".drawn")) == ["J waits for H"] and tab.is_visible("1 take · par 6")
+  expect threads(tab) == "HJ" and tab.is_visible("1 take · par 6")
 }
 
 test "a reload keeps the pauses, and doesn't forgive a guess or a hint" {
@@ -57,7 +53,7 @@ test "a reload keeps the pauses, and doesn't forgive a guess or a hint" {
   click_all(tab, ["Lengthen B", "Shorten B"])
   expect caption(tab) == "When a foot moves, the feet that wait for it may move too."
   tab.reload()
-  expect tab.texts(css(".stepper b")) == ["2", "2", "6", "2", "2"]
+  expect pauses(tab) == "2 2 6 2 2"
   click_all(tab, ["Shorten C", "Shorten C"])
   expect tab.texts(css(".stars")) == ["★"]
 }
@@ -67,7 +63,7 @@ test "starting over asks first, and keeps the best stars" {
   draw(tab, "AB AC CD")
   click_all(tab, ["Check", "Shorten C", "Start over", "Cancel"])
   expect tab.is_visible("An even roll!")
-  click_all(tab, ["Start over", "Clear and start over"])
+  start_over(tab)
   expect tab.is_disabled("Check") and tab.texts(css(".stars")) == ["★★★"]
   tab.reload()
   expect tab.is_disabled("Check") and tab.texts(css(".stars")) == ["★★★"]
@@ -80,8 +76,8 @@ test "two tabs add to each other's work" {
   other.click("Otto")
   draw(other, "EF")
   draw(one, "AC")
-  expect one.texts(css(".drawn")) == ["B waits for A", "C waits for A", "D waits for C"]
-  expect other.texts(css(".drawn")) == ["F waits for E"]
+  expect threads(one) == "AB AC CD"
+  expect threads(other) == "EF"
 }
 
 test "a move on another centipede in another tab leaves this tab's snails alone" {
@@ -99,7 +95,7 @@ test "a tab that missed another's save doesn't save its old game over it" {
   tab.store(:local, "progress", other.stored(:local, "progress"), is_heard: false)
   draw(tab, "BD")
   tab.reload()
-  expect tab.texts(css(".drawn")) == ["B waits for A", "C waits for A"]
+  expect threads(tab) == "AB AC"
   expect tab.is_visible("1 take · par 3")
 }
 
@@ -109,9 +105,9 @@ test "a missed save of another centipede doesn't take a move off the screen" {
   draw(other, "EF")
   tab.store(:local, "progress", other.stored(:local, "progress"), is_heard: false)
   draw(tab, "BD")
-  expect tab.texts(css(".drawn")) == ["D waits for B"]
+  expect threads(tab) == "BD"
   tab.click("Otto")
-  expect tab.texts(css(".drawn")) == ["F waits for E"]
+  expect threads(tab) == "EF"
 }
 
 test "a letter that was tapped isn't left ringed once another tab has finished the drawing" {
@@ -131,8 +127,8 @@ test "a half-drawn thread never carries over into another game" {
   expect one.count(css(".picked")) == 1
   match each(Replacement.all) {
     :other_centipede => one.click("Mabel")
-    :start_over => click_all(one, ["Start over", "Clear and start over"])
-    :other_tab_starts_over => click_all(other, ["Start over", "Clear and start over"])
+    :start_over => start_over(one)
+    :other_tab_starts_over => start_over(other)
   }
 
   expect one.count(css(".picked")) == 0
@@ -156,7 +152,7 @@ test "the page hatches the same Wild No. 1 as ever, and shows its par" {
   expect tab.is_visible("0 takes · par 7")
   draw(tab, "AC AF AG BD BE BF CD CE CG FH GH")
   tab.click("Check")
-  expect tab.texts(css(".stepper b")) == ["1", "1", "5", "2", "6", "6", "8", "2"]
+  expect pauses(tab) == "1 1 5 2 6 6 8 2"
 }
 
 test "the whole band can be played through, and leads on to the wild" {
@@ -181,5 +177,5 @@ test "going from a long centipede's tuning to a short one's shows the short one"
   expect tab.count(css(".thread.idle")) == 1 and caption(tab).contains("A dotted thread")
   expect tab.count(css(".cue")) == 7
   tab.click("Pip")
-  expect tab.texts(css(".stepper b")) == ["2", "2", "5", "2"]
+  expect pauses(tab) == "2 2 5 2"
 }
