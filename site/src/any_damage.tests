@@ -2,7 +2,9 @@
 import json
 import test_tabs { BrowserTab, css, open_blank_tab }
 import ./game { Game }
-import ./helpers { Move, SilentSpeaker, draw, make_move, notice, open_name }
+import ./helpers {
+  Move, SilentSpeaker, draw, make_move, notice, open_name, opened, saved_progress, store_save,
+}
 import ./levels { Level }
 import ./progress { Progress }
 import ./speaker { Speaker }
@@ -29,18 +31,18 @@ fn member(name: Str, sound: Str, fault: Fault?) -> List<Text> {
 
 fn object(members: [Text]) -> Text { "\{" + members.join(",") + "}" }
 
-data Played { level: Level, game: Game, stars_now: Int, best_stars: Int }
+data Centipede { level: Level, game: Game, stars_now: Int, best_stars: Int }
 
-fn played(level: Level, moves: [Move], stars_now: Int, best_stars: Int) -> Played {
+fn centipede_after(level: Level, moves: [Move], stars_now: Int, best_stars: Int) -> Centipede {
   var game = Game(level.puzzle())
   for move in moves { make_move(edit game, move) }
-  Played { level, game, stars_now, best_stars }
+  Centipede { level, game, stars_now, best_stars }
 }
 
-const centipedes: List<Played> = [
-  played(:band(:pip), [:solve, :hint], 2, 3),
-  played(:wild(43), [:listen([(1, 4)]), :toggle(4, 5)], 0, 1),
-  played(:band(:otto), [:solve, :set_pause(0, 3)], 0, 0),
+const centipedes: List<Centipede> = [
+  centipede_after(:band(:pip), [:solve, :hint], 2, 3),
+  centipede_after(:wild(43), [:listen([(1, 4)]), :toggle(4, 5)], 0, 1),
+  centipede_after(:band(:otto), [:solve, :set_pause(0, 3)], 0, 0),
 ]
 
 // The crown is from an earlier game, and none of the games above would earn one.
@@ -82,14 +84,9 @@ fn save_with(faults: Faults, list_fault: Fault? = none) -> Text {
 type Meeting = on_opening | when_told | on_a_move | on_a_visit
 
 fn meet(damaged: Str, meeting: Meeting) -> BrowserTab {
-  tab = open_blank_tab()
-  sound = save_with(Faults { entries: [EntryFaults {}; 3] })
-  tab.store(:local, "progress", if meeting is :on_opening { damaged } else { sound })
-  tab.visit("/")
-  if meeting is not :on_opening {
-    tab.store(:local, "progress", damaged, is_heard: meeting is :when_told)
-  }
-
+  if meeting is :on_opening { return opened(damaged) }
+  tab = opened(save_with(Faults { entries: [EntryFaults {}; 3] }))
+  store_save(tab, damaged, is_heard: meeting is :when_told)
   if meeting is :on_a_move { draw(tab, "AB") }
   if meeting is :on_a_visit { tab.click("Zelda") }
   tab
@@ -132,7 +129,7 @@ test "whatever is damaged, and however it's met, the rest is kept and each loss 
   expect_told(told, faults.entries)
   tab.click("Basil")
   expect notice(tab) == told
-  kept = json.decode<Progress>(tab.stored(:local, "progress") else panic("nothing is saved"))
+  kept = saved_progress(tab)
   expect kept.game_at(:band(:juno)).drawing.size == if meeting is :on_a_move { 1 } else { 0 }
   for index, centipede in centipedes {
     entry = faults.entries[index]

@@ -1,5 +1,8 @@
 import test_tabs { BrowserTab, css, open_blank_tab, open_tab, role }
-import ./helpers { SilentSpeaker, click_all, draw, finish_pip, notice, open_name, threads, visit }
+import ./helpers {
+  SilentSpeaker, click_all, draw, finish_pip, notice, open_name, opened, saved_text, store_save,
+  swapped, threads, visit,
+}
 import ./speaker { Speaker }
 
 with test_tabs, Speaker = SilentSpeaker {}
@@ -16,23 +19,11 @@ fn sound_save() -> Text {
   click_all(tab, ["Mabel", "Hold B"])
   tab.type("Ticks to hold B", "4")
   tab.click("Listen")
-  tab.stored(:local, "progress") else panic("nothing is saved")
-}
-
-fn swapped(text: Str, sound: Str, damaged: Str) -> Text {
-  expect text.contains(sound)
-  text.replace(sound, damaged)
+  saved_text(tab)
 }
 
 fn with_ottos_thread_reversed(save: Str) -> Text {
   swapped(save, `"leader":4,"follower":5`, `"leader":5,"follower":4`)
-}
-
-fn opened(save: Str) -> BrowserTab {
-  tab = open_blank_tab()
-  tab.store(:local, "progress", save)
-  tab.visit("/")
-  tab
 }
 
 // The lineup's entries for the centipedes that have a star.
@@ -112,7 +103,7 @@ test "damage that's done while the page is open costs no more" {
   save = sound_save()
   tab = opened(save)
   damaged = with_ottos_thread_reversed(save)
-  tab.store(:local, "progress", damaged, is_heard: each(true, false))
+  store_save(tab, damaged, is_heard: each(true, false))
   draw(tab, "AB")
   expect notice(tab) == otto_lost
   tab.reload()
@@ -139,14 +130,14 @@ test "another centipede's damage leaves the snails and a half-drawn thread alone
   save = sound_save()
   tab = opened(save)
   click_all(tab, ["Hold C", "Thread A"])
-  tab.store(:local, "progress", with_ottos_thread_reversed(save))
+  store_save(tab, with_ottos_thread_reversed(save))
   expect tab.count(css(".snail")) == 1 and tab.count(css(".picked")) == 1
 }
 
 test "a move in a game that's been damaged is dropped, and the game starts afresh" {
   save = sound_save()
   tab = opened(save)
-  tab.store(:local, "progress", swapped(save, `"ticks":4`, `"ticks":0`), is_heard: false)
+  store_save(tab, swapped(save, `"ticks":4`, `"ticks":0`), is_heard: false)
   draw(tab, "AB")
   expect threads(tab) == "" and tab.is_visible("0 takes · par 4")
 }
@@ -154,12 +145,12 @@ test "a move in a game that's been damaged is dropped, and the game starts afres
 test "with no room for a copy, the damaged text stays where it is and play goes on" {
   damaged = with_ottos_thread_reversed(sound_save())
   tab = open_blank_tab()
-  tab.store(:local, "progress", damaged)
+  store_save(tab, damaged)
   tab.set_storage_full(true)
   tab.visit("/")
   draw(tab, "AB AC")
   expect_only_otto_lost(tab)
-  expect threads(tab) == "AB AC" and tab.stored(:local, "progress") == damaged
+  expect threads(tab) == "AB AC" and saved_text(tab) == damaged
   tab.set_storage_full(false)
   draw(tab, "BD")
   tab.reload()
@@ -169,7 +160,7 @@ test "with no room for a copy, the damaged text stays where it is and play goes 
 test "a second damaged text is kept beside the first" {
   tab = opened("first")
   draw(tab, "AB")
-  tab.store(:local, "progress", "second")
+  store_save(tab, "second")
   draw(tab, "AC")
   expect tab.stored(:local, "progress.unread") == "first"
   expect tab.stored(:local, "progress.unread.2") == "second"
@@ -185,8 +176,8 @@ test "a notice that hasn't been dismissed outlasts a reload, and takes the focus
 
 test "Dismiss doesn't dismiss a loss that the notice hadn't shown" {
   tab = opened(with_ottos_thread_reversed(sound_save()))
-  mended = tab.stored(:local, "progress") else panic("nothing is saved")
-  tab.store(:local, "progress", swapped(mended, `"ticks":4`, `"ticks":0`), is_heard: false)
+  mended = saved_text(tab)
+  store_save(tab, swapped(mended, `"ticks":4`, `"ticks":0`), is_heard: false)
   tab.click("Dismiss")
   expect notice(tab) == "Part of your save couldn’t be read. Otto’s and Mabel’s games were lost."
   tab.click("Dismiss")
@@ -196,7 +187,7 @@ test "Dismiss doesn't dismiss a loss that the notice hadn't shown" {
 test "two tabs tell of one loss once, and either can dismiss it" {
   save = sound_save()
   (one, other) = (opened(save), open_tab("/"))
-  one.store(:local, "progress", swapped(save, `"otto"`, `"otis"`))
+  store_save(one, swapped(save, `"otto"`, `"otis"`))
   draw(one, "AB")
   draw(other, "AC")
   expect notice(one).contains("One centipede’s game") and notice(other) == notice(one)
@@ -228,10 +219,10 @@ test "a save with no list of entries is kept and told of, and later moves are sa
   finish_pip(tab, "")
   visit(tab, "Mabel")
   draw(tab, "AB AC")
-  save = tab.stored(:local, "progress") else panic("nothing is saved")
+  save = saved_text(tab)
   without_list = save.cut_text(`"entries"`).0 + `"entries":null,"losses":[]}`
   damaged = each(swapped(save, `"entries"`, `"entrier"`), without_list)
-  tab.store(:local, "progress", damaged, is_heard: false)
+  store_save(tab, damaged, is_heard: false)
   tab.reload()
   expect notice(tab) == all_lost and tab.stored(:local, "progress.unread") == damaged
   visit(tab, "Pip")
@@ -269,7 +260,7 @@ test "even a long notice fits a phone, comes into view and covers nothing" {
   tab.resize(360, 500)
   tab.focus(css("li:last-child > .take"))
   entries = List.filled_by(60, index => `{"level":{"wild":N}}`.replace("N", "{index + 1}"))
-  tab.store(:local, "progress", `{"entries":[` + entries.join(",") + "]}")
+  store_save(tab, `{"entries":[` + entries.join(",") + "]}")
   box = tab.bounding_box(css(".losses"))
   expect box.y >= 0.0 and box.height < 200.0 and not tab.overflows_horizontally(css("html"))
   for part in ["main > header", ".game"] { expect not box.overlaps(tab.bounding_box(css(part))) }

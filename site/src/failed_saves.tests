@@ -1,7 +1,10 @@
 // Play goes on while storage is full, so a tab can be ahead of the save.
 import json
 import test_tabs { BrowserTab, css, open_tab, wait }
-import ./helpers { SilentSpeaker, click_all, draw, finish_pip, notice, pauses, threads, visit }
+import ./helpers {
+  SilentSpeaker, click_all, draw, finish_pip, notice, pauses, save_key, saved_text, store_save,
+  swapped, threads, visit,
+}
 import ./levels { Level }
 import ./notation { links_of }
 import ./progress { Progress }
@@ -73,7 +76,7 @@ test "a tab that's ahead doesn't save over a move that it wasn't told of" {
   (tab, other) = (open_tab("/"), open_tab("/", browser: "other"))
   while_full(tab, () => draw(tab, "AB"))
   draw(other, "CD")
-  tab.store(:local, "progress", other.stored(:local, "progress"), is_heard: false)
+  store_save(tab, saved_text(other), is_heard: false)
   draw(tab, "AC")
   tab.reload()
   expect threads(tab) == "CD"
@@ -83,7 +86,7 @@ test "moves that weren't saved outlast a save that's removed to make room" {
   tab = open_tab("/")
   draw(tab, "AB")
   while_full(tab, () => draw(tab, "AC"))
-  tab.store(:local, "progress", none, is_heard: each(true, false))
+  store_save(tab, none, is_heard: each(true, false))
   draw(tab, "CD")
   tab.reload()
   expect threads(tab) == "AB AC CD" and notice(tab) == ""
@@ -94,8 +97,8 @@ test "a tab that's ahead tells of damage, keeps its text and saves its moves" {
   finish_pip(tab, "")
   visit(tab, "Mabel")
   while_full(tab, () => draw(tab, "AB"))
-  damaged = (tab.stored(:local, "progress") else "").replace("was_hinted", "was_minted")
-  tab.store(:local, "progress", damaged, is_heard: each(true, false))
+  damaged = swapped(saved_text(tab), "was_hinted", "was_minted")
+  store_save(tab, damaged, is_heard: each(true, false))
   draw(tab, "AC")
   tab.reload()
   expect notice(tab) == "Part of your save couldn’t be read. Pip’s game was lost."
@@ -104,7 +107,7 @@ test "a tab that's ahead tells of damage, keeps its text and saves its moves" {
 
 test "a Dismiss that wasn't saved outlasts another tab's move, but doesn't hide a new loss" {
   tab = open_tab("/")
-  tab.store(:local, "progress", "first")
+  store_save(tab, "first")
   draw(tab, "AB")
   other = open_tab("/")
   visit(other, "Mabel")
@@ -114,7 +117,7 @@ test "a Dismiss that wasn't saved outlasts another tab's move, but doesn't hide 
   })
 
   is_damaged_again = each(true, false)
-  if is_damaged_again { tab.store(:local, "progress", "second") } else { draw(other, "AB") }
+  if is_damaged_again { store_save(tab, "second") } else { draw(other, "AB") }
   draw(tab, "BD")
   tab.reload()
   expect notice(tab).is_empty() == not is_damaged_again
@@ -140,7 +143,7 @@ test "with room, every move is saved, and gives way only to another tab's on the
   for turn in turns {
     at = if turn.is_second_tab { 1 } else { 0 }
     (tab, open) = (tabs[at], models[at].open)
-    text_before = tab.stored(:local, "progress")
+    text_before = tab.stored(:local, save_key)
     tab.set_storage_full(turn.is_full)
     match turn.act {
       :thread(pair) => {
@@ -164,7 +167,7 @@ test "with room, every move is saved, and gives way only to another tab's on the
     }
 
     // A full storage may still take a save that's no longer than the last.
-    text = tab.stored(:local, "progress")
+    text = tab.stored(:local, save_key)
     if not turn.is_full or text != text_before {
       for index in 0..2 {
         drawn = models[at].unsaved[index].take() else continue

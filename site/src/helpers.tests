@@ -1,10 +1,13 @@
-// What several files of tests share: hearing the page, playing it, reading it and making up games.
-import test_tabs { BrowserTab, css, role }
+// What several files of tests share: hearing, playing and reading the page, handling its save, and
+// making up games.
+import json
+import test_tabs { BrowserTab, css, open_blank_tab, role }
 import ./game { Game }
 import ./holds { Hold, Holds }
 import ./levels { Level }
 import ./music { Ear, Note }
 import ./notation { letter }
+import ./progress { Progress }
 import ./speaker { Speaker }
 import ./timing { link_between }
 
@@ -110,6 +113,34 @@ pub fn caption(tab: BrowserTab) -> Text { tab.texts(css(".caption")).join("") }
 
 // What a screen reader is told at once, which is empty if there's no notice.
 pub fn notice(tab: BrowserTab) -> Text { tab.texts(role(:alert)).join("") }
+
+// This isn't taken from the page, since a new key there would lose every player's save.
+pub const save_key = "progress"
+
+pub fn saved_text(tab: BrowserTab) -> Text {
+  tab.stored(:local, save_key) else panic("nothing is saved")
+}
+
+pub fn saved_progress(tab: BrowserTab) -> Progress { json.decode<Progress>(saved_text(tab)) }
+
+// Replaces or removes the save, as another tab would. The page isn't told unless `is_heard`.
+pub fn store_save(tab: BrowserTab, save: Str?, is_heard: Bool = true) {
+  tab.store(:local, save_key, save, is_heard: is_heard)
+}
+
+// Opens the page on this save. Tabs share their storage unless they name different browsers.
+pub fn opened(save: Str, browser: Str = "tab") -> BrowserTab {
+  tab = open_blank_tab(browser: browser)
+  store_save(tab, save)
+  tab.visit("/")
+  tab
+}
+
+// Fails the test if there's nothing to swap, so that it can't pass on a save that it left sound.
+pub fn swapped(save: Str, sound: Str, damaged: Str) -> Text {
+  expect save.contains(sound)
+  save.replace(sound, damaged)
+}
 
 // Reads takes such as "A9 B3+C5".
 pub fn read_takes(plan: Str) -> List<List<Hold>> {

@@ -1,6 +1,9 @@
 // A crown is kept as the best stars are.
 import test_tabs { BrowserTab, css, open_blank_tab, open_tab }
-import ./helpers { SilentSpeaker, draw, finish_pip, honored, notice, start_over, visit }
+import ./helpers {
+  SilentSpeaker, draw, finish_pip, honored, notice, opened, saved_text, start_over, store_save,
+  swapped, visit,
+}
 import ./speaker { Speaker }
 
 with test_tabs, Speaker = SilentSpeaker {}
@@ -18,19 +21,6 @@ const older_save: Text = [
   `"was_refuted":false,"was_hinted":false},"best_stars":3}],"losses":[]}`,
 ].join("")
 
-fn opened(save: Str) -> BrowserTab {
-  tab = open_blank_tab()
-  tab.store(:local, "progress", save)
-  tab.visit("/")
-  tab
-}
-
-fn damage(tab: BrowserTab, sound: Str, damaged: Str) {
-  save = tab.stored(:local, "progress") else panic("nothing is saved")
-  expect save.contains(sound)
-  tab.store(:local, "progress", save.replace(sound, damaged))
-}
-
 test "a crown outlasts starting over, a reload, a worse game and damage to its game" {
   tab = open_tab("/")
   finish_pip(tab, "C9 A1+B8")
@@ -39,7 +29,7 @@ test "a crown outlasts starting over, a reload, a worse game and damage to its g
   expect honored(tab) == ["Pip 3 stars Crown"] and honored(open_tab("/")) == ["Pip 3 stars Crown"]
   finish_pip(tab, "")
   expect tab.is_visible("Crown missed") and honored(tab) == ["Pip 3 stars Crown"]
-  damage(tab, `"pauses":[2,2,4,2]`, `"pauses":"x"`)
+  store_save(tab, swapped(saved_text(tab), `"pauses":[2,2,4,2]`, `"pauses":"x"`))
   expect notice(tab) == "Part of your save couldn’t be read. Pip’s game was lost."
   expect tab.is_visible("0 takes · par 3") and honored(tab) == ["Pip 3 stars Crown"]
 }
@@ -57,11 +47,8 @@ test "a crown's record that can't be read is told of, and the crown is then its 
   finish_pip(tab, "C9 A1+B8")
   has_game = each(true, false)
   if not has_game { start_over(tab) }
-  damage(
-    tab,
-    `"has_crown":true`,
-    `"has_crown":` + each(`"x"`, "null", "1", `true,"has_crown":true`),
-  )
+  record = `"has_crown":` + each(`"x"`, "null", "1", `true,"has_crown":true`)
+  store_save(tab, swapped(saved_text(tab), `"has_crown":true`, record))
   expect notice(tab) == "Part of your save couldn’t be read. The record of Pip’s crown was lost."
   tab.reload()
   expect honored(tab) == [if has_game { "Pip 3 stars Crown" } else { "Pip 3 stars" }]
@@ -81,13 +68,13 @@ test "an older save opens with no notice, and only a game that meets the terms h
 
 test "once an older save's crown has been shown, it outlasts damage to its game" {
   tab = opened(older_save)
-  damage(tab, `"pauses":[2,2,4,2]`, `"pauses":"x"`)
+  store_save(tab, swapped(saved_text(tab), `"pauses":[2,2,4,2]`, `"pauses":"x"`))
   expect notice(tab) == "Part of your save couldn’t be read. Pip’s game was lost."
   expect honored(tab) == ["Pip 3 stars Crown", "Mabel 3 stars"]
 }
 
 test "an older save that's damaged elsewhere isn't said to have lost a crown" {
-  tab = opened(older_save.replace(`"pauses":[2,2,4,2,2]`, `"pauses":"x"`))
+  tab = opened(swapped(older_save, `"pauses":[2,2,4,2,2]`, `"pauses":"x"`))
   expect notice(tab) == "Part of your save couldn’t be read. Mabel’s game was lost."
   expect honored(tab) == ["Pip 3 stars Crown", "Mabel 3 stars"]
 }

@@ -2,7 +2,8 @@
 import json
 import test_tabs { BrowserTab, css, open_blank_tab, role }
 import ./helpers {
-  Move, Moves, SilentSpeaker, caption, draw, make_move, pauses, sounding, start_over,
+  Move, Moves, SilentSpeaker, caption, draw, make_move, opened, pauses, saved_progress, saved_text,
+  sounding, start_over, store_save,
 }
 import ./levels { Level }
 import ./progress { Progress }
@@ -13,7 +14,7 @@ with test_tabs, Speaker = SilentSpeaker {}
 const pip = Level.band(:pip)
 const mabel = Level.band(:mabel)
 
-fn played(take progress: Progress, moves: Moves) -> Progress {
+fn progress_after(take progress: Progress, moves: Moves) -> Progress {
   for (is_mabel, move) in moves {
     level = if is_mabel { mabel } else { pip }
     var game = progress.game_at(level)
@@ -22,17 +23,6 @@ fn played(take progress: Progress, moves: Moves) -> Progress {
   }
 
   progress
-}
-
-fn opened(progress: Progress, browser: Str) -> BrowserTab {
-  tab = open_blank_tab(browser: browser)
-  tab.store(:local, "progress", json.encode(progress))
-  tab.visit("/")
-  tab
-}
-
-fn saved_in(tab: BrowserTab) -> Progress {
-  json.decode<Progress>(tab.stored(:local, "progress") else panic("nothing is saved"))
 }
 
 type Control = listen | replay | thread | check | lengthen | put_back | hint | start_over
@@ -61,47 +51,48 @@ test "a move counts just when its game is still the saved one, and never undoes 
   control: Control,
 ) {
   set_time_limit(120s)
-  seen = played(Progress(), seen_moves)
-  newest = played(seen, missed_moves)
-  behind = opened(seen, "behind")
-  behind.store(:local, "progress", json.encode(newest), is_heard: false)
+  seen = progress_after(Progress(), seen_moves)
+  newest = progress_after(seen, missed_moves)
+  behind = opened(json.encode(seen), browser: "behind")
+  store_save(behind, json.encode(newest), is_heard: false)
   operate(behind, control)
 
   var expected = copy newest
   if newest.game_at(pip) == seen.game_at(pip) {
-    up_to_date = opened(newest, "up to date")
+    up_to_date = opened(json.encode(newest), browser: "up to date")
     operate(up_to_date, control)
-    expected = saved_in(up_to_date)
+    expected = saved_progress(up_to_date)
   }
 
   for level in [pip, mabel] {
-    expect saved_in(behind).game_at(level) == expected.game_at(level)
-    expect saved_in(behind).best_stars(level) == expected.best_stars(level)
-    expect saved_in(behind).has_crown(level) == expected.has_crown(level)
+    expect saved_progress(behind).game_at(level) == expected.game_at(level)
+    expect saved_progress(behind).best_stars(level) == expected.best_stars(level)
+    expect saved_progress(behind).has_crown(level) == expected.has_crown(level)
   }
 }
 
 test "a hint that's dropped isn't announced, and isn't charged" {
-  var seen = played(Progress(), [(true, :solve)])
+  var seen = progress_after(Progress(), [(true, :solve)])
   seen.visit(mabel)
-  (behind, other) = (opened(seen, "behind"), opened(seen, "other"))
+  (behind, other) =
+    (opened(json.encode(seen), browser: "behind"), opened(json.encode(seen), browser: "other"))
   expect pauses(behind) == "2 1 6 2 2"
   other.click("Lengthen A")
-  behind.store(:local, "progress", other.stored(:local, "progress"), is_heard: false)
+  store_save(behind, saved_text(other), is_heard: false)
   behind.click("Hint")
   expect pauses(behind) == "3 1 6 2 2"
   expect caption(behind) == "When a foot moves, the feet that wait for it may move too."
-  expect not saved_in(behind).game_at(mabel).was_hinted
+  expect not saved_progress(behind).game_at(mabel).was_hinted
 }
 
 fn expect_dropped_silently(seen_moves: [Move], missed_moves: [Move], control: Control) {
-  seen = played(Progress(), seen_moves.map(move => (false, move)))
-  newest = played(seen, missed_moves.map(move => (false, move)))
-  behind = opened(seen, "behind")
-  behind.store(:local, "progress", json.encode(newest), is_heard: false)
+  seen = progress_after(Progress(), seen_moves.map(move => (false, move)))
+  newest = progress_after(seen, missed_moves.map(move => (false, move)))
+  behind = opened(json.encode(seen), browser: "behind")
+  store_save(behind, json.encode(newest), is_heard: false)
   operate(behind, control)
   expect sounding().is_empty()
-  expect behind.screen() == opened(newest, "up to date").screen()
+  expect behind.screen() == opened(json.encode(newest), browser: "up to date").screen()
 }
 
 test "a move that's dropped during the drawing shows and plays nothing of itself" {

@@ -1,7 +1,8 @@
 // Undo, as a player meets it.
 import test_tabs { BrowserTab, css, open_tab, role, wait }
 import ./helpers {
-  SilentSpeaker, caption, click_all, draw, hear, pauses, sounding, start_over, threads,
+  SilentSpeaker, caption, click_all, draw, hear, pauses, saved_text, sounding, start_over,
+  store_save, threads,
 }
 import ./notation { letter }
 import ./speaker { Speaker }
@@ -66,9 +67,9 @@ test "Undo takes back Put pauses back and each press, and is gone once the roll 
   click_all(tab, ["Shorten C", "Shorten C", "Lengthen B"])
   expect pauses(tab) == "2 2 4 2 2" and tab.is_visible("An even roll!")
   expect tab.count(role(:button, "Undo")) == 0 and tab.count(css(".earned")) == 3
-  (screen, saved) = (tab.screen(), tab.stored(:local, "progress"))
+  (screen, saved) = (tab.screen(), saved_text(tab))
   tab.press("ctrl+z")
-  expect tab.screen() == screen and tab.stored(:local, "progress") == saved
+  expect tab.screen() == screen and saved_text(tab) == saved
   expect not sounding().is_empty()
 }
 
@@ -310,7 +311,7 @@ test "an Undo in a tab that missed a save is dropped without a word, and uses up
   for it in [tab, other] { draw(it, "AB") }
   has_drawn = each(true, false)
   if has_drawn { draw(other, "CD") } else { hear(other, "C3") }
-  tab.store(:local, "progress", other.stored(:local, "progress"), is_heard: false)
+  store_save(tab, saved_text(other), is_heard: false)
   tab.click("Undo")
   expect threads(tab) == threads(other) and caption(tab) == caption(other)
   expect tab.is_disabled("Undo") == has_drawn
@@ -320,7 +321,7 @@ test "steps go with a game that's lost to damage" {
   tab = open_tab("/")
   draw(tab, "AB AC")
   is_heard = each(true, false)
-  tab.store(:local, "progress", "not a save", is_heard: is_heard)
+  store_save(tab, "not a save", is_heard: is_heard)
   if not is_heard { tab.click("Undo") }
   expect threads(tab) == "" and tab.is_disabled("Undo")
 }

@@ -1,5 +1,8 @@
 import test_tabs { BrowserTab, css, open_tab, role }
-import ./helpers { SilentSpeaker, caption, click_all, draw, pauses, sounding, start_over, threads }
+import ./helpers {
+  SilentSpeaker, caption, click_all, draw, pauses, saved_text, sounding, start_over, store_save,
+  threads,
+}
 import ./levels { Drummer }
 import ./speaker { Speaker }
 
@@ -92,7 +95,7 @@ test "a tab that missed another's save doesn't save its old game over it" {
   (tab, other) = (open_tab("/"), open_tab("/", browser: "other"))
   draw(other, "AB AC")
   click_all(other, ["Hold C", "Listen"])
-  tab.store(:local, "progress", other.stored(:local, "progress"), is_heard: false)
+  store_save(tab, saved_text(other), is_heard: false)
   draw(tab, "BD")
   tab.reload()
   expect threads(tab) == "AB AC"
@@ -103,7 +106,7 @@ test "a missed save of another centipede doesn't take a move off the screen" {
   (tab, other) = (open_tab("/"), open_tab("/", browser: "other"))
   other.click("Otto")
   draw(other, "EF")
-  tab.store(:local, "progress", other.stored(:local, "progress"), is_heard: false)
+  store_save(tab, saved_text(other), is_heard: false)
   draw(tab, "BD")
   expect threads(tab) == "BD"
   tab.click("Otto")
