@@ -1,5 +1,5 @@
 import test_tabs { css, open_tab, wait }
-import ./helpers { SilentSpeaker, caption, click_all, draw, drum_times, threads }
+import ./helpers { SilentSpeaker, caption, click_all, draw, drum_times, start_over, threads }
 import ./layout { thread_path }
 import ./notation { links_of }
 import ./speaker { Speaker }
@@ -141,4 +141,19 @@ test "a touch that the browser takes for scrolling leaves a tapped letter alone"
   tab.finger_up()
   tab.tap("Thread B")
   expect threads(tab) == "AB"
+}
+
+type Replacement = other_centipede | start_over | other_tab_starts_over
+
+test "a half-drawn thread never carries over into another game" {
+  (one, other) = (open_tab("/"), open_tab("/"))
+  draw(one, "AB C")
+  expect one.count(css(".picked")) == 1
+  match each(Replacement.all) {
+    :other_centipede => one.click("Mabel")
+    :start_over => start_over(one)
+    :other_tab_starts_over => start_over(other)
+  }
+
+  expect one.count(css(".picked")) == 0
 }

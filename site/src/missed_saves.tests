@@ -1,9 +1,9 @@
 // A tab can be behind the save, since the browser may be slow to tell it of another tab's move.
 import json
-import test_tabs { BrowserTab, css, open_blank_tab, role }
+import test_tabs { BrowserTab, css, open_blank_tab, open_tab, role }
 import ./helpers {
-  Move, Moves, SilentSpeaker, caption, draw, make_move, opened, pauses, saved_progress, saved_text,
-  sounding, start_over, store_save,
+  Move, Moves, SilentSpeaker, caption, click_all, draw, make_move, opened, pauses, saved_progress,
+  saved_text, sounding, start_over, store_save, threads,
 }
 import ./levels { Level }
 import ./progress { Progress }
@@ -104,4 +104,26 @@ test "a move that's dropped during the tuning shows and plays nothing of itself"
   control = each(Control.lengthen, :put_back, :hint, :start_over)
   missed: List<Move> = if each(true, false) { [:set_pause(0, 4)] } else { [:hint, :hint] }
   expect_dropped_silently([:solve, :set_pause(0, 3)], missed, control)
+}
+
+test "a tab that missed another's save doesn't save its old game over it" {
+  (tab, other) = (open_tab("/"), open_tab("/", browser: "other"))
+  draw(other, "AB AC")
+  click_all(other, ["Hold C", "Listen"])
+  store_save(tab, saved_text(other), is_heard: false)
+  draw(tab, "BD")
+  tab.reload()
+  expect threads(tab) == "AB AC"
+  expect tab.is_visible("1 take · par 3")
+}
+
+test "a missed save of another centipede doesn't take a move off the screen" {
+  (tab, other) = (open_tab("/"), open_tab("/", browser: "other"))
+  other.click("Otto")
+  draw(other, "EF")
+  store_save(tab, saved_text(other), is_heard: false)
+  draw(tab, "BD")
+  expect threads(tab) == "BD"
+  tab.click("Otto")
+  expect threads(tab) == "EF"
 }
