@@ -1,5 +1,5 @@
 import test_tabs { BrowserTab, css, open_tab }
-import ./helpers { SilentSpeaker, caption, click_all, draw, finish_pip, hear }
+import ./helpers { SilentSpeaker, caption, click_all, draw, finish_pip, follow_hints, hear }
 import ./speaker { Speaker }
 
 with test_tabs, Speaker = SilentSpeaker {}
@@ -37,11 +37,7 @@ test "one take more than the snails' score misses the crown, even within par" {
 
 test "matching the snails by their own hints misses the crown for its star" {
   tab = open_tab("/")
-  while not caption(tab).ends_with("Press Check.") {
-    tab.click("Hint")
-    if caption(tab).ends_with("Press Listen.") { tab.click("Listen") }
-  }
-
+  follow_hints(tab)
   click_all(tab, ["Check", "Shorten C"])
   expect verdict(tab) == ["Crown missed", "It needs all three stars."]
 }

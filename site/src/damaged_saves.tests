@@ -1,7 +1,7 @@
 import test_tabs { BrowserTab, css, open_blank_tab, open_tab, role }
 import ./helpers {
-  SilentSpeaker, click_all, draw, finish_pip, notice, open_name, opened, saved_text, store_save,
-  swapped, threads, visit,
+  SilentSpeaker, click_all, draw, finish_pip, honored, notice, open_name, opened, saved_text,
+  store_save, swapped, threads, visit,
 }
 import ./speaker { Speaker }
 
@@ -253,6 +253,18 @@ test "a forged save that can be read has no notice" {
   tab = opened(each(forged, `{"entries":[]}`))
   draw(tab, "AB")
   expect notice(tab) == "" and tab.stored(:local, "progress.unread") is none
+}
+
+test "best stars that are out of range bring no notice, and show as three or as none" {
+  tab = open_tab("/")
+  draw(tab, "AB")
+  visit(tab, "Mabel")
+  draw(tab, "AB")
+  [pip, mabel, rest] = saved_text(tab).split_text(`"best_stars":0`).list() else panic("not two")
+  store_save(tab, pip + `"best_stars":7` + mabel + `"best_stars":-1` + rest, is_heard: false)
+  tab.reload()
+  expect notice(tab) == "" and starred(tab) == ["Pip ★★★"] and honored(tab) == ["Pip 3 stars"]
+  expect open_name(tab) == "Mabel" and threads(tab) == "AB"
 }
 
 test "even a long notice fits a phone, comes into view and covers nothing" {

@@ -2,8 +2,8 @@
 import json
 import test_tabs { BrowserTab, css, open_tab, wait }
 import ./helpers {
-  SilentSpeaker, click_all, draw, finish_pip, notice, pauses, save_key, saved_text, store_save,
-  swapped, threads, visit,
+  SilentSpeaker, click_all, draw, finish_pip, notice, open_wild, pauses, save_key, saved_text,
+  store_save, swapped, threads, visit,
 }
 import ./levels { Level }
 import ./notation { links_of }
@@ -14,10 +14,12 @@ import ./words { link_sentence }
 
 with test_tabs, Speaker = SilentSpeaker {}
 
+const not_saved = "Your changes couldn't be saved on this device."
+
 fn while_full(tab: BrowserTab, moves: fn()) {
   tab.set_storage_full(true)
   moves()
-  expect notice(tab).starts_with("Your changes couldn't be saved on this device.")
+  expect notice(tab).starts_with(not_saved)
   tab.set_storage_full(false)
   wait(1s)
 }
@@ -121,6 +123,41 @@ test "a Dismiss that wasn't saved outlasts another tab's move, but doesn't hide 
   draw(tab, "BD")
   tab.reload()
   expect notice(tab).is_empty() == not is_damaged_again
+}
+
+test "a wild centipede that was opened with no room is still the open one, and the last wild one" {
+  (tab, other) = (open_tab("/"), open_tab("/"))
+  while_full(tab, () => {
+    open_wild(tab, 43)
+    draw(tab, "AC")
+  })
+
+  draw(other, "CD")
+  wait(1s)
+  draw(tab, "AD")
+  tab.reload()
+  expect tab.value("Wild No.") == "43" and threads(tab) == "AC AD"
+  visit(tab, "Pip")
+  expect threads(tab) == "CD"
+  visit(tab, "Wild")
+  expect tab.value("Wild No.") == "43"
+}
+
+test "a dismissed notice of a failed save comes back only after a save has worked" {
+  tab = open_tab("/")
+  tab.set_storage_full(true)
+  draw(tab, "AB")
+  expect notice(tab).starts_with(not_saved)
+  tab.click("Dismiss")
+  draw(tab, "AC")
+  expect notice(tab) == ""
+  tab.set_storage_full(false)
+  draw(tab, "CD")
+  tab.set_storage_full(true)
+  draw(tab, "BD")
+  expect notice(tab).starts_with(not_saved)
+  tab.reload()
+  expect threads(tab) == "AB AC CD"
 }
 
 type Pair = ab | ac | cd

@@ -52,6 +52,12 @@ pub fn click_all(tab: BrowserTab, labels: [Str]) {
 // Chooses a centipede in the lineup, even one whose label has gained stars.
 pub fn visit(tab: BrowserTab, name: Str) { tab.click(css(".lineup [role=tab]", showing: name)) }
 
+pub fn open_wild(tab: BrowserTab, number: Int) {
+  visit(tab, "Wild")
+  tab.type("Wild No.", "{number}")
+  tab.click("Go")
+}
+
 pub fn start_over(tab: BrowserTab) { click_all(tab, ["Start over", "Clear and start over"]) }
 
 // Taps the letters of each pair, as in "AB AC".
@@ -74,6 +80,14 @@ pub fn hear(tab: BrowserTab, plan: Str) {
     }
 
     click_all(tab, ["Listen", "Stop"])
+  }
+}
+
+// Presses Hint, and Listen whenever it asks for that, until it says to press Check.
+pub fn follow_hints(tab: BrowserTab) {
+  while not caption(tab).ends_with("Press Check.") {
+    tab.click("Hint")
+    if caption(tab).ends_with("Press Listen.") { tab.click("Listen") }
   }
 }
 
@@ -106,6 +120,9 @@ pub fn honored(tab: BrowserTab) -> List<Text> {
     .filled_by(8, at => tab.name_of(css(".lineup [role=tab]:nth-child({at + 1})")))
     .filter(name => name.contains(" "))
 }
+
+// As in "1 take · par 3 · snails 2".
+pub fn tally(tab: BrowserTab) -> Text { tab.texts(css(".tally")).join("") }
 
 pub fn doubt_shown(tab: BrowserTab) -> Text { tab.texts(css(".doubt")).join("") }
 

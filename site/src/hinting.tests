@@ -1,6 +1,9 @@
 // Hint, as a player who's drawing meets it.
 import test_tabs { BrowserTab, css, open_tab, wait }
-import ./helpers { SilentSpeaker, caption, click_all, doubt_shown, draw, hear, sounding, threads }
+import ./helpers {
+  SilentSpeaker, caption, click_all, doubt_shown, draw, follow_hints, hear, open_wild, sounding,
+  tally, threads,
+}
 import ./speaker { Speaker }
 
 with test_tabs, Speaker = SilentSpeaker {}
@@ -75,9 +78,17 @@ test "following hints from the keyboard uses the snails' score, and ends in a ri
 
   expect caption(tab)
     == "Nothing’s in doubt, and your threads join just the pairs that are certain. Press Check."
-  expect tab.texts(css(".tally")) == ["4 takes · par 6 · snails 4"]
+  expect tally(tab) == "4 takes · par 6 · snails 4"
   tab.click("Check")
   expect caption(tab).starts_with("That’s how Maestro does it!")
+}
+
+test "following hints on a wild centipede that needs many takes uses the snails' score too" {
+  tab = open_tab("/")
+  open_wild(tab, 11)
+  expect tally(tab) == "0 takes · par 9 · snails 6" and doubt_shown(tab) == "41 pairs in doubt"
+  follow_hints(tab)
+  expect tally(tab) == "6 takes · par 9 · snails 6" and doubt_shown(tab) == "Nothing in doubt"
 }
 
 test "a hint's caption goes with the next move" {

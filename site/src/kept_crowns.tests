@@ -1,8 +1,8 @@
 // A crown is kept as the best stars are.
 import test_tabs { BrowserTab, css, open_blank_tab, open_tab }
 import ./helpers {
-  SilentSpeaker, draw, finish_pip, honored, notice, opened, saved_text, start_over, store_save,
-  swapped, visit,
+  SilentSpeaker, click_all, doubt_shown, draw, finish_pip, hear, honored, notice, open_name,
+  open_wild, opened, pauses, saved_text, start_over, store_save, swapped, tally, visit,
 }
 import ./speaker { Speaker }
 
@@ -77,4 +77,36 @@ test "an older save that's damaged elsewhere isn't said to have lost a crown" {
   tab = opened(swapped(older_save, `"pauses":[2,2,4,2,2]`, `"pauses":"x"`))
   expect notice(tab) == "Part of your save couldn’t be read. Mabel’s game was lost."
   expect honored(tab) == ["Pip 3 stars Crown", "Mabel 3 stars"]
+}
+
+// Wild No. 2 is crowned, and then left for Pip.
+fn with_wild_crowned() -> BrowserTab {
+  tab = open_tab("/")
+  open_wild(tab, 2)
+  hear(tab, "A1+C14 B1+D14")
+  expect tally(tab) == "2 takes · par 8 · snails 2" and doubt_shown(tab) == "Nothing in doubt"
+  draw(tab, "AC AD BC BD CE CH DF DG DH DI EG EI")
+  click_all(tab, ["Check", "Lengthen A", "Shorten B", "Lengthen E", "Lengthen E", "Lengthen E"])
+  expect pauses(tab) == "4 2 2 4 4 6 8 4 6" and tab.is_visible("Crown earned")
+  expect honored(tab) == ["Wild 3 stars Crown"]
+  visit(tab, "Pip")
+  tab.reload()
+  tab
+}
+
+test "a wild centipede's crown stays in the lineup while another centipede is open" {
+  tab = with_wild_crowned()
+  expect open_name(tab) == "Pip" and honored(tab) == ["Wild 3 stars Crown"]
+}
+
+test "an older wild game's crown is written down from the lineup, and then outlasts its game" {
+  tab = with_wild_crowned()
+  store_save(tab, swapped(saved_text(tab), `,"has_crown":true`, ""), is_heard: false)
+  tab.reload()
+  expect notice(tab) == "" and honored(tab) == ["Wild 3 stars Crown"]
+  damaged = swapped(saved_text(tab), `"pauses":[4,2,2,4,4,6,8,4,6]`, `"pauses":"x"`)
+  store_save(tab, damaged, is_heard: false)
+  tab.reload()
+  expect notice(tab) == "Part of your save couldn’t be read. Wild No. 2’s game was lost."
+  expect open_name(tab) == "Pip" and honored(tab) == ["Wild 3 stars Crown"]
 }

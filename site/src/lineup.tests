@@ -1,6 +1,8 @@
 import test_tabs { css, open_tab, role }
 import ./dice { Dice }
-import ./helpers { SilentSpeaker, caption, click_all, draw, pauses, sounding, threads }
+import ./helpers {
+  SilentSpeaker, caption, click_all, draw, finish_pip, open_name, pauses, sounding, threads,
+}
 import ./levels { Drummer }
 import ./speaker { Speaker }
 
@@ -97,4 +99,15 @@ test "the whole band can be played through, and leads on to the wild" {
   }
 
   expect tab.texts(css(".stars")) == List.filled(7, "★★") and tab.is_visible("Another")
+}
+
+test "Next centipede ignores the second click of a double click" {
+  tab = open_tab("/")
+  finish_pip(tab, "")
+
+  // A click's detail is its count.
+  tab.fire_event("Next centipede", "click", detail: "2")
+  expect open_name(tab) == "Pip" and tab.is_visible("An even roll!")
+  tab.click("Next centipede")
+  expect open_name(tab) == "Mabel"
 }

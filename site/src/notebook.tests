@@ -1,5 +1,5 @@
 import test_tabs { BrowserTab, css, open_tab }
-import ./helpers { SilentSpeaker, doubt_shown, draw, hear }
+import ./helpers { SilentSpeaker, doubt_shown, draw, hear, tally }
 import ./speaker { Speaker }
 
 with test_tabs, Speaker = SilentSpeaker {}
@@ -32,6 +32,13 @@ test "a take keeps what it settled, through a replay, a thread and a reload" {
   }
 }
 
+test "each of several takes shows what it settled, and not what the later ones did" {
+  tab = open_tab("/")
+  tab.click("Maestro")
+  hear(tab, "B9+D10 A4+H15 C19")
+  expect settled(tab) == [2, 7, 32, 4].map(pairs => "Settled {pairs} pairs")
+}
+
 test "Mabel's doubt falls with each take, even one that vanishes" {
   tab = open_tab("/")
   tab.click("Mabel")
@@ -52,7 +59,7 @@ test "a take that the centipede adds settles pairs too" {
 test "the snails' score is beside par, and is each centipede's own" {
   tab = open_tab("/")
   hear(tab, "D1")
-  expect tab.texts(css(".tally")) == ["1 take · par 3 · snails 2"]
+  expect tally(tab) == "1 take · par 3 · snails 2"
   tab.click("Maestro")
-  expect tab.texts(css(".tally")) == ["0 takes · par 6 · snails 4"]
+  expect tally(tab) == "0 takes · par 6 · snails 4"
 }
