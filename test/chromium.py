@@ -6,7 +6,6 @@ import http.server
 import json
 import os
 import pathlib
-import queue
 import select
 import shutil
 import signal
@@ -15,17 +14,37 @@ import sys
 import tempfile
 import threading
 
-UNTIL = """
-async function until(find) {
-  while (!find()) await new Promise(done => setTimeout(done, 20));
-  return find();
+# These are in every page that `open_tab` gives, for `Tab.ask` and for a script's own additions.
+PLAYER = """
+const all = selector => [...document.querySelectorAll(selector)];
+const texts = selector => all(selector).map(it => it.innerText.trim());
+const frame = () => new Promise(done => requestAnimationFrame(() => setTimeout(done)));
+const button = label => all("button").find(it => (it.ariaLabel ?? it.innerText.split("\\n")[0].trim()) == label);
+
+// Waits until the page has been drawn again, as a player would, unless it's given another wait.
+async function click(target, wait = frame) {
+  target.click();
+  await wait();
+}
+
+async function press(...labels) {
+  for (const label of labels) await click(button(label));
+}
+
+const draw = pairs => press(...[...pairs.replaceAll(" ", "")].map(name => `Thread ${name}`));
+
+async function type(selector, value) {
+  const field = document.querySelector(selector);
+  field.value = value;
+  field.dispatchEvent(new Event("input", { bubbles: true }));
+  await frame();
 }
 """
 
 
 @contextlib.contextmanager
-def serve(script, results):
-    """Gives the address of the page, with a script added. What's posted there goes in `results`."""
+def serve(script):
+    """Gives the address of the page, with a script added."""
 
     class Site(http.server.SimpleHTTPRequestHandler):
         def do_GET(self):
@@ -33,13 +52,9 @@ def serve(script, results):
                 page = pathlib.Path(self.directory, "index.html").read_text()
                 self.reply("text/html", page.replace("</head>", '<script src="/added.js"></script></head>'))
             elif self.path == "/added.js":
-                self.reply("text/javascript", UNTIL + script)
+                self.reply("text/javascript", script)
             else:
                 super().do_GET()
-
-        def do_POST(self):
-            results.put(self.rfile.read(int(self.headers["Content-Length"])))
-            self.reply("text/plain", "")
 
         def reply(self, content_type, text):
             self.send_response(200)
@@ -81,43 +96,9 @@ def launch(*arguments, is_timed=False, **options):
             browser.wait()
 
 
-def run(script, is_timed=False):
-    """Returns what the script posts to /result."""
-    results = queue.Queue()
-    with serve(script, results) as address, launch("--remote-debugging-port=0", address, is_timed=is_timed):
-        try:
-            return results.get(timeout=50)
-        except queue.Empty:
-            sys.exit("The page sent nothing back.")
-
-
-PLAYER = """
-const all = selector => [...document.querySelectorAll(selector)];
-const texts = selector => all(selector).map(it => it.innerText.trim());
-const frame = () => new Promise(done => requestAnimationFrame(() => setTimeout(done)));
-const button = label => all("button").find(it => (it.ariaLabel ?? it.innerText.split("\\n")[0].trim()) == label);
-
-async function press(...labels) {
-  for (const label of labels) {
-    button(label).click();
-    await frame();
-  }
-}
-
-const draw = pairs => press(...[...pairs.replaceAll(" ", "")].map(name => `Thread ${name}`));
-
-async function type(selector, value) {
-  const field = document.querySelector(selector);
-  field.value = value;
-  field.dispatchEvent(new Event("input", { bubbles: true }));
-  await frame();
-}
-"""
-
-
 @contextlib.contextmanager
-def open_tab(script=""):
-    """Gives a Tab, for what a page can't do to itself, such as changing the browser's settings."""
+def open_tab(script="", is_timed=False):
+    """Gives a Tab with the page open. `script` runs before the page does, each time that it loads."""
     (their_input, commands), (replies, their_output) = os.pipe(), os.pipe()
 
     # Chromium reads commands from descriptor 3, and answers on 4.
@@ -126,8 +107,8 @@ def open_tab(script=""):
         os.dup2(moved[0], 3)
         os.dup2(moved[1], 4)
 
-    with launch("--remote-debugging-pipe", preexec_fn=hand_over, close_fds=False):
-        with serve(PLAYER + script, queue.Queue()) as address:
+    with launch("--remote-debugging-pipe", is_timed=is_timed, preexec_fn=hand_over, close_fds=False):
+        with serve(PLAYER + script) as address:
             yield Tab(commands, replies, address)
 
 
@@ -156,7 +137,7 @@ class Tab:
                 return reply["result"]
 
     def ask(self, expression):
-        """Runs JavaScript in the page, and waits for its value."""
+        """Runs JavaScript in the page, and waits up to 50 s for its value."""
         reply = self.send("Runtime.evaluate", expression=expression, replMode=True, awaitPromise=True, returnByValue=True)
         assert "exceptionDetails" not in reply, (expression, reply["exceptionDetails"])
         return reply["result"].get("value")

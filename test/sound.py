@@ -3,8 +3,6 @@
 
 The page tests stop at the Speaker port. This covers the rest of the way, through Web Audio.
 """
-import array
-
 import chromium
 
 RATE = 32_000
@@ -14,29 +12,23 @@ EXPECTED = [(300, "both"), (520, "both"), (850, "left"), (1070, "left"),
 # The page's compressor delays everything by 6 ms, and a beat takes a moment to get loud.
 MOST_LAG_MS = 10
 
-# Gives the page an AudioContext that records, presses its buttons, and posts the recording back.
+# Gives the page an AudioContext that records. Its clock stands still until `recording` is called.
 RECORDER = """
 let context;
 window.AudioContext = function () { return context = new OfflineAudioContext(2, 2 * RATE, RATE); };
 
-(async () => {
-  // The original is started first, and moving a snail has to silence it.
-  (await until(() => document.querySelector("button.play"))).click();
-  await until(() => context);
-  document.querySelector('[aria-label="Hold C"]').click();
-  await until(() => document.querySelector(".snail"));
-  document.querySelector("button.play").click();
+async function recording() {
   const sound = await context.startRendering();
-  const body = new Blob([sound.getChannelData(0), sound.getChannelData(1)]);
-  await fetch("/result", { method: "POST", body });
-})();
+  return [0, 1].map(ear => [...sound.getChannelData(ear)]);
+}
 """.replace("RATE", str(RATE))
 
 
 def record():
     """Returns the samples of the left ear and of the right."""
-    samples = array.array("f", chromium.run(RECORDER))
-    return samples[:len(samples) // 2], samples[len(samples) // 2:]
+    with chromium.open_tab(RECORDER) as tab:
+        # The original is started first, and moving a snail has to silence it.
+        return tab.ask('await press("Listen", "Hold C", "Listen"); await recording()')
 
 
 def peaks(samples):
