@@ -9,7 +9,7 @@ pub view Lineup() {
   live wild = if session.level is :wild(_) {
     session.level
   } else {
-    Level.wild(session.saved.last_wild)
+    Level.wild(session.save.progress.last_wild)
   }
 
   live choices = Drummer.all.map(drummer => Level.band(drummer)) + [@wild]
@@ -23,7 +23,7 @@ pub view Lineup() {
     on.select={choose(value)}
   >
     view label(level) {
-      stars = session.saved.best_stars(level).clamp(0, 3)
+      stars = session.save.progress.best_stars(level).clamp(0, 3)
       <span>
         if level is :wild(_) { "Wild" } else { "{level.title()}" }
       </span>
@@ -32,7 +32,7 @@ pub view Lineup() {
           {"★".repeat(stars)}
         </span>
       }
-      if session.saved.has_crown(level) {
+      if session.save.progress.has_crown(level) {
         <span class="coronet" role="img" aria-label="Crown"><Icon name={icons.crown}/></span>
       }
     }

@@ -3,7 +3,7 @@ import ./session
 import ./words
 
 pub view LossNotice() {
-  live report = words.loss_report(session.saved.losses)
+  live report = words.loss_report(session.save.progress.losses)
 
   // A screen reader may skip an alert that's there as the page opens, but it reads the focus.
   task focus_on_opening {
@@ -21,7 +21,7 @@ pub view LossNotice() {
   if not @report.is_empty() {
     <div id="losses" class="alert warning losses">
       <p id="loss-report" role="alert" tabindex="0">{@report}</p>
-      <button on.click={session.dismiss_losses()}>"Dismiss"</button>
+      <button on.click={session.save.dismiss_losses()}>"Dismiss"</button>
     </div>
   }
 }

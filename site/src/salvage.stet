@@ -4,6 +4,15 @@ import ./game { SavedGame }
 import ./levels { Level, WildNumber }
 import ./progress { Loss, Progress, Remains, Wreck }
 
+pub data Reading { progress: Progress, was_damaged: Bool = false }
+
+// `stored` is none if nothing has been saved, which isn't damage.
+pub fn read_or_salvage(stored: Str?) -> Reading {
+  text = stored else return Reading { progress: Progress() }
+  if read_save(text) is some(progress) { return Reading { progress } }
+  Reading { progress: Progress.salvaged(read_wreck(text)), was_damaged: true }
+}
+
 // Returns none if the save is damaged. A list of entries that's missing or null would be decoded as
 // an empty one, so an empty one has to be found in the text.
 pub fn read_save(text: Str) -> Progress? {
@@ -11,7 +20,7 @@ pub fn read_save(text: Str) -> Progress? {
   if progress.has_entries() or read_wreck(text).entries is not none { progress } else { none }
 }
 
-pub fn read_wreck(text: Str) -> Wreck {
+fn read_wreck(text: Str) -> Wreck {
   // A repeated name or a deep nest spoils only the part that it's in.
   options = json.Options { allow_duplicates: true, keep_deeper_raw: true }
   document = json.parse_with(text, options) catch _ { return Wreck {} }

@@ -1,5 +1,4 @@
 // The game that's being played, and the player's moves in it.
-import storage
 import ./doubt { settled_by_each }
 import ./game { Game, Verdict }
 import ./hints { Hint }
@@ -9,31 +8,20 @@ import ./levels { Level }
 import ./music
 import ./pen
 import ./player
-import ./progress { Progress }
-import ./salvage { read_save, read_wreck }
+import ./saving { browser_save }
 import ./snails
 import ./timing { Foot, Link }
 
-const save_key = "progress"
+pub live save = browser_save(on.outside_change: catch_up())
 
-live slot =
-  storage.slot(save_key, Progress(), from_text: read_save, on.outside_change: read_again())
-
-// The slot reports only the outside changes that it can read, and none after a save has failed.
-live save_watch = storage.watch(save_key, on.outside_change: read_again())
-
-// The save as this tab last read or wrote it, and then with any moves that there was no room for.
-var stored = @slot.value
-pub var saved = @slot.value
-
-pub var level = @saved.level
-pub var game = @saved.game_at(@level)
+pub var level = @save.progress.level
+pub var game = @save.progress.game_at(@level)
 pub var holds = Holds(@game.puzzle.patience)
 
 tested claim @holds.patience == @game.puzzle.patience
 
 // The game on the screen is the one that a reload would bring back, once it's been saved.
-tested claim @game == @saved.game_at(@level)
+tested claim @game == @save.progress.game_at(@level)
 
 var history = History()
 pub live can_undo = not @history.steps.is_empty()
@@ -66,67 +54,18 @@ pub live threads = (if @phase is :mapping { @game.drawing } else { @game.puzzle.
 pub live take_number = @game.find_take(@holds.held)
 pub live heard = @take_number.map(number => @game.heard(number))
 
-task mend_on_opening {
-  read_again()
-  @level = @saved.level
+// A damaged save isn't read until now, so the page may have begun on the wrong centipede.
+task resume {
+  @save.sync()
+  @level = @save.progress.level
   catch_up()
-}
-
-task record_crowns {
-  run while @saved.has_crowns_to_judge()
-
-  change_save(it => it.judge_crowns())
-}
-
-// Takes in what other tabs have saved, and puts what can be read of a damaged save in its place.
-fn read_again() {
-  @slot.read_again()
-  if not @slot.is_unreadable and not @slot.has_failed { return take_in(@slot.value) }
-  text = Storage.get(:local, save_key) else return take_in(Progress())
-  if read_save(text) is some(latest) { return take_in(latest) }
-  take_in(Progress.salvaged(read_wreck(text)))
-  write()
-}
-
-// The unsaved moves wait for this tab's next one, since the other tab may be about to save again.
-fn take_in(latest: Progress) {
-  if latest == @stored { return }
-  var merged = copy latest
-  merged.merge(@stored, @saved)
-  (@stored, @saved) = (latest, merged)
-  catch_up()
-}
-
-// The slot keeps a copy of a damaged text first, and tells the player if it can't save.
-fn write() {
-  // Half a surrogate pair is read as U+FFFD, and the slot won't replace a text that isn't the one
-  // that it read. So the stand-in is stored first.
-  if Storage.get(:local, save_key) is some(text) and text.contains("\u{FFFD}") {
-    _ = Storage.set(:local, save_key, text)
-  }
-
-  @slot.set(@saved)
-  if not @slot.has_failed { @stored = @saved }
-}
-
-// Every change goes through here, since this tab may not have been told of damage or of a move.
-fn change_save<R: Owned>(change: pure fn(edit Progress) -> R) -> R {
-  read_again()
-  answer = change(edit @saved)
-  write()
-  answer
-}
-
-pub fn dismiss_losses() {
-  shown = copy @saved.losses
-  change_save(it => it.dismiss(shown))
 }
 
 pub fn open(chosen: Level) {
   if chosen != @level { @history = History() }
   @level = chosen
-  change_save(it => it.visit(chosen))
-  begin(@saved.game_at(chosen))
+  @save.change(it => it.visit(chosen))
+  begin(@save.progress.game_at(chosen))
 }
 
 pub fn start_over() {
@@ -136,9 +75,9 @@ pub fn start_over() {
   begin(fresh)
 }
 
-// Another tab may have been playing the same centipede.
+// Shows the saved game, if another tab or damage has changed it.
 fn catch_up() {
-  latest = @saved.game_at(@level)
+  latest = @save.progress.game_at(@level)
   if latest != @game { begin(latest) }
 }
 
@@ -155,7 +94,7 @@ fn begin(next: Game) {
 // game. `change` is what Undo would take back, if anything.
 fn advance(next: Game, change: Change? = none) -> Bool {
   (played_level, shown) = (@level, @game)
-  is_recorded = change_save(it => it.record(played_level, shown, next))
+  is_recorded = @save.change(it => it.record(played_level, shown, next))
   if not is_recorded { return false }
   @history.record(shown, next, change)
   @game = next
