@@ -1,8 +1,7 @@
 // Keeps the player's progress in the browser's storage, which other tabs share, and which may be
 // full or damaged.
 import storage
-import ./progress { Progress }
-import ./salvage { Reading, read_or_salvage, read_save }
+import ./progress { Progress, read_or_salvage, read_save }
 
 const save_key = "progress"
 
