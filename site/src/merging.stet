@@ -44,8 +44,12 @@ pub fn Progress.merge(edit self, base: Progress, own: Progress) {
   if @level == base.level { @level = own.level }
   if @last_wild == base.last_wild { @last_wild = own.last_wild }
 
-  // If entries have gone, the same words tell of a new loss, which hasn't been dismissed.
-  if @losses == base.losses and @entries.size >= base.entries.size { @losses = own.losses }
+  // The tab may have dismissed the losses, which counts only if there's been no new one. The lists
+  // alone can't show that, since a save that's lost twice says `:everything` both times. But play
+  // never removes an entry, so a save with fewer of them has been lost or damaged again.
+  has_new_loss = @losses != base.losses or @entries.size < base.entries.size
+  if not has_new_loss { @losses = own.losses }
+
   spec newer = self
   unchanged = Set.of(base.entries)
   for done, entry in own.entries {
@@ -74,6 +78,5 @@ fn Progress.merge_entry(edit self, level: Level, base: Progress, own: Progress) 
 
   best_stars = max(@best_stars(level), own.best_stars(level))
   has_crown = @has_crown(level) or own.has_crown(level)
-  @entries.retain(entry => entry.level != level)
-  @entries.push(Entry { level, game, best_stars, has_crown })
+  @put(Entry { level, game, best_stars, has_crown })
 }

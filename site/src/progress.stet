@@ -40,14 +40,26 @@ pub fn Progress.visit(edit self, level: Level) {
   if level is :wild(number) { @last_wild = number }
 }
 
+fn Progress.entry_at(self, level: Level) -> read Entry? {
+  // The code and its claims both look entries up here, so they'd share a slip.
+  claim (result is none) == every entry in @entries { entry.level != level }
+  claim if result is some(found) { found.level == level and @entries.has(found) }
+
+  @entries.first_where(entry => entry.level == level)
+}
+
+// This takes the place of any entry that its centipede had.
+fn Progress.put(edit self, take entry: Entry) {
+  @entries.retain(other => other.level != entry.level)
+  @entries.push(entry)
+}
+
 pub fn Progress.game_at(self, level: Level) -> Game {
-  entry = @entries.first_where(it => it.level == level) else return Game(level.puzzle())
+  entry = @entry_at(level) else return Game(level.puzzle())
   Game.restored(level.puzzle(), entry.game)
 }
 
-pub fn Progress.best_stars(self, level: Level) -> Int {
-  @entries.first_where(entry => entry.level == level)?.best_stars else 0
-}
+pub fn Progress.best_stars(self, level: Level) -> Int { @entry_at(level)?.best_stars else 0 }
 
 // Saves the game that a move led to. Returns false if the move was made in a game that's no longer
 // the saved one, as in a tab that hasn't yet heard of another tab's move.
@@ -68,8 +80,7 @@ pub fn Progress.record(edit self, level: Level, before: Game, after: Game) -> Bo
   if @game_at(level) != before { return false }
   best_stars = max(@best_stars(level), after.stars(level.par()).size)
   has_crown = @has_crown(level) or earns_crown(after, level.par())
-  @entries.retain(entry => entry.level != level)
-  @entries.push(Entry { level, game: after.saved(), best_stars, has_crown })
+  @put(Entry { level, game: after.saved(), best_stars, has_crown })
   true
 }
 
@@ -81,5 +92,3 @@ pub fn Progress.dismiss(edit self, shown: [Loss]) {
 
   if @losses == shown { @losses.clear() }
 }
-
-fn Progress.entry_at(self, level: Level) -> Entry? { @entries.first_where(it => it.level == level) }

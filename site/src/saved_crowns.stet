@@ -5,9 +5,7 @@ fn Entry.is_crowned(self) -> Bool {
   @has_crown else earns_crown(Game.restored(@level.puzzle(), @game), @level.par())
 }
 
-pub fn Progress.has_crown(self, level: Level) -> Bool {
-  @entries.first_where(entry => entry.level == level)?.is_crowned() else false
-}
+pub fn Progress.has_crown(self, level: Level) -> Bool { @entry_at(level)?.is_crowned() else false }
 
 // Judging every game in a long save would take minutes, so each waits until it's in the lineup.
 fn Entry.is_due(self, open: Level, last_wild: WildNumber) -> Bool {
