@@ -17,6 +17,20 @@ pub fn read_save(text: Str) -> Progress? {
   if progress.entries.is_empty() and read_wreck(text).entries is none { none } else { progress }
 }
 
+// What's left of a damaged save. Each part is none if it can't be read.
+data Wreck {
+  level: Level? = none,
+  last_wild: WildNumber? = none,
+  entries: List<Remains>? = none,
+  losses: List<Loss>? = none,
+}
+
+// The parts of one entry of a damaged save. Each optional one is none if it can't be read.
+data Remains { level: Level?, game: SavedGame?, best_stars: Int?, crown: CrownRecord }
+
+// An entry from before there were crowns has no record of one, and that isn't damage.
+type CrownRecord = written(has_crown: Bool) | unwritten | damaged
+
 fn read_wreck(text: Str) -> Wreck {
   // A repeated name or a deep nest spoils only the part that it's in.
   options = json.Options { allow_duplicates: true, keep_deeper_raw: true }
@@ -36,16 +50,14 @@ fn read_entries(save: Node) -> List<Remains>? {
     level: read_member<Level>(entry, "level"),
     game: read_member<SavedGame>(entry, "game"),
     best_stars: read_member<Int>(entry, "best_stars"),
-    has_crown: read_crown(entry),
+    crown: read_crown(entry),
   })
 }
 
-fn read_crown(entry: Node) -> Bool?? {
-  if not (try entry.as_object()).list().any(member => member.name == "has_crown") {
-    return some(none)
-  }
-
-  some(some(try read_member<Bool>(entry, "has_crown")))
+fn read_crown(entry: Node) -> CrownRecord {
+  members = entry.as_object() else return :damaged
+  if not members.list().any(member => member.name == "has_crown") { return :unwritten }
+  :written(read_member<Bool>(entry, "has_crown") else return :damaged)
 }
 
 fn read_member<T: Json + Owned>(object: Node, name: Str) -> T? {
@@ -58,19 +70,29 @@ fn only_member(object: Node, name: Str) -> Node? {
   if named.size == 1 { named[0].value } else { none }
 }
 
-// The parts of one entry of a damaged save. Each is none if it can't be read.
-// An older entry's `has_crown` is `some(none)`, since it had no record to lose.
-data Remains { level: Level?, game: SavedGame?, best_stars: Int?, has_crown: Bool?? }
+// Without a record, an entry's crown is judged from its game.
+fn CrownRecord.has_crown(self) -> Bool? {
+  if self is :written(has_crown) { has_crown } else { none }
+}
+
+spec fn CrownRecord.is_kept_in(self, entry: Entry) -> Bool {
+  match self {
+    :written(has_crown) => entry.has_crown == has_crown
+    :unwritten => entry.has_crown is none
+    :damaged => true
+  }
+}
 
 fn Remains.whole(self) -> Entry? {
   claim (result is none)
-    == (@level is none or @game is none or @best_stars is none or @has_crown is none)
+    == (@level is none or @game is none or @best_stars is none or @crown is :damaged)
 
+  if @crown is :damaged { return none }
   Entry {
     level: try @level,
     game: try @game,
     best_stars: try @best_stars,
-    has_crown: try @has_crown,
+    has_crown: @crown.has_crown(),
   }
 }
 
@@ -80,11 +102,11 @@ fn Remains.patched(self, level: Level) -> Entry {
   claim result.level == level
   claim @game is none or @game == result.game
   claim @best_stars is none or @best_stars == result.best_stars
-  claim @has_crown is none or @has_crown == some(result.has_crown)
+  claim @crown.is_kept_in(result)
 
   game = @game else Game(level.puzzle()).saved()
   best_stars = @best_stars else Game.restored(level.puzzle(), game).stars(level.par()).size
-  Entry { level, game, best_stars, has_crown: @has_crown else none }
+  Entry { level, game, best_stars, has_crown: @crown.has_crown() }
 }
 
 spec fn has_own_name(parts: [Remains], at: Size) -> Bool {
@@ -97,7 +119,7 @@ spec fn Remains.is_kept_in(self, entries: [Entry]) -> Bool {
     @level == entry.level
       and (@game is none or @game == entry.game)
       and (@best_stars is none or @best_stars == entry.best_stars)
-      and (@has_crown is none or @has_crown == some(entry.has_crown))
+      and @crown.is_kept_in(entry)
   }
 }
 
@@ -105,18 +127,10 @@ spec fn Remains.is_named_in(self, losses: [Loss]) -> Bool {
   level = @level else return false
   (@game is not none or losses.has(:game(level)))
     and (@best_stars is not none or losses.has(:stars(level)))
-    and (@has_crown is not none or losses.has(:crown(level)))
+    and (@crown is not :damaged or losses.has(:crown(level)))
 }
 
 spec fn unnamed_in(losses: [Loss]) -> Int { losses.count(it => it is :unnamed) }
-
-// What's left of a damaged save. Each part is none if it can't be read.
-data Wreck {
-  level: Level? = none,
-  last_wild: WildNumber? = none,
-  entries: List<Remains>? = none,
-  losses: List<Loss>? = none,
-}
 
 fn Progress.salvaged(wreck: Wreck) -> Progress {
   spec parts = wreck.entries else []
@@ -175,7 +189,7 @@ fn Progress.salvaged(wreck: Wreck) -> Progress {
       entries.push(damaged.patched(level))
       if damaged.game is none { losses.push(:game(level)) }
       if damaged.best_stars is none { losses.push(:stars(level)) }
-      if damaged.has_crown is none { losses.push(:crown(level)) }
+      if damaged.crown is :damaged { losses.push(:crown(level)) }
     } else {
       losses.push(:unnamed)
     }
