@@ -40,7 +40,7 @@ fn centipede_after(level: Level, moves: [Move], stars_now: Int, best_stars: Int)
 }
 
 const centipedes: List<Centipede> = [
-  centipede_after(:band(:pip), [:solve, :hint], 2, 3),
+  centipede_after(:band(:pip), [:solve, :pause_hint], 2, 3),
   centipede_after(:wild(43), [:listen([(1, 4)]), :toggle(4, 5)], 0, 1),
   centipede_after(:band(:otto), [:solve, :set_pause(0, 3)], 0, 0),
 ]

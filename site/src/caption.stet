@@ -42,7 +42,10 @@ fn mapping_caption() -> Text {
   }
 
   if session.undone is some(change) { return words.undo_sentence(change, session.game) }
-  if session.drawing_hint is some(hint) { return words.hint_sentence(hint, session.pairs_in_doubt) }
+  if session.drawing_hint is some(hint) {
+    return words.drawing_hint_sentence(hint, session.pairs_in_doubt)
+  }
+
   match session.verdict {
     some(:contradicted(number)) => "Not yet: look at this take again. {first_objection(number)}"
     some(:refuted(number)) =>

@@ -3,12 +3,12 @@ import json { Json }
 import ./answer { find_mistake, implies }
 import ./certainty { one_drawing_is_enough }
 import ./doubt { Clues, pairs_among }
+import ./drawing_hints { DrawingHint, next_hint }
 import ./evidence { Objection, Take, explains, objections }
 import ./fairness { long_hold_objects, no_take_objects_to_a_right_drawing }
 import ./guidance {
   is_sound, misdrawn, next_hint_is_sound, one_less_misdrawn, one_less_unheard, unheard,
 }
-import ./hints { Hint, next_hint }
 import ./holds { Hold, Holds, held_pauses }
 import ./puzzle { Puzzle }
 import ./roll { is_even, is_roll }
@@ -181,7 +181,7 @@ pub fn Game.check(edit self) -> Verdict {
 
 // Returns none once the drawing is done. Setting the snails is left to the caller, since their
 // places aren't part of a game.
-pub fn Game.follow_drawing_hint(edit self) -> Hint? {
+pub fn Game.follow_drawing_hint(edit self) -> DrawingHint? {
   claim (result is none) == @is_mapped
   claim identical(self, Game { ..old self, drawing: @drawing, was_hinted: @was_hinted })
   claim @was_hinted == (old @was_hinted or result is some(:erase(_) | :draw(_) | :listen(_)))
@@ -205,7 +205,7 @@ pub fn Game.follow_drawing_hint(edit self) -> Hint? {
 
 // From any notebook and any threads, following hints ends, and it ends in a right drawing with no
 // new wrong guess. The page never calls this. It's here for its claims.
-pub fn checked_after_hints(take game: Game) -> Game {
+pub fn checked_after_drawing_hints(take game: Game) -> Game {
   require not game.is_mapped
   claim terminates
   claim result.is_mapped and result.was_refuted == old game.was_refuted
@@ -253,7 +253,7 @@ pub fn Game.reset_pauses(edit self) {
   if @phase() is :tuning { @tuning.reset() }
 }
 
-pub fn Game.follow_hint(edit self) -> Foot? {
+pub fn Game.follow_pause_hint(edit self) -> Foot? {
   // Until the roll is even there's always a hint, and it gets one pause closer to the cure.
   claim (result is not none) == (old @is_mapped and not old @is_won())
   claim if result is none {
@@ -266,7 +266,7 @@ pub fn Game.follow_hint(edit self) -> Foot? {
   if @phase() is not :tuning { return none }
   proof cure_wins(self)
   @was_hinted = true
-  @tuning.follow_hint()
+  @tuning.follow_pause_hint()
 }
 
 spec fn Game.uncured(self) -> Int { distance(@tuning.cure, @tuning.pauses) }
@@ -287,7 +287,7 @@ proof fn cure_wins(game: Game) {
 
 // From any position after a right drawing, taking hints ends, and it ends on an even roll. The page
 // never calls this. It's here for its claims.
-pub fn phase_after_hints(take game: Game) -> Phase {
+pub fn phase_after_pause_hints(take game: Game) -> Phase {
   require game.is_mapped
   claim terminates
   claim result is :rolling
@@ -295,7 +295,7 @@ pub fn phase_after_hints(take game: Game) -> Phase {
   loop {
     decreases game.uncured()
 
-    if game.follow_hint() is none { return game.phase() }
+    if game.follow_pause_hint() is none { return game.phase() }
   }
 }
 

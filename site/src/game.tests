@@ -47,7 +47,7 @@ test "any wrong drawing gets a take that shows it up" (seed: u16, changes: List<
 test "pauses change only between the right drawing and the even roll" {
   var game = pip_drawn("AB AC CD")
   game.set_pause(2, 4)
-  expect game.follow_hint() is none
+  expect game.follow_pause_hint() is none
   expect game.check() is :right
   expect game.tuned_times() == [2, 4, 7, 9] and game.stars(3).is_empty()
   game.set_pause(2, 4)
@@ -61,6 +61,6 @@ test "par itself earns the star for takes, and a hint loses its own" {
   game.listen(holding([0]))
   game.listen(holding([1]))
   expect game.check() is :right
-  expect game.follow_hint() == 2
+  expect game.follow_pause_hint() == 2
   expect game.stars(2) == [:few_takes, :no_guessing] and game.stars(1) == [:no_guessing]
 }

@@ -3,13 +3,18 @@
 import ./answer { has_chain, implies }
 import ./certainty { settled_pairs_are_never_wrong }
 import ./doubt { Clues }
-import ./hints { Hint, is_next }
+import ./drawing_hints { DrawingHint, is_next }
 import ./holds { Hold }
 import ./puzzle { Puzzle }
 import ./snails { is_playable, patience_for, repertoire }
 import ./timing { Link }
 
-pub spec fn is_sound(hint: Hint, puzzle: Puzzle, takes: [List<Hold>], drawing: [Link]) -> Bool {
+pub spec fn is_sound(
+  hint: DrawingHint,
+  puzzle: Puzzle,
+  takes: [List<Hold>],
+  drawing: [Link],
+) -> Bool {
   match hint {
     :erase(link) => drawing.has(link) and not has_chain(puzzle.links, link.follower, link.leader)
     :draw(link) => not drawing.has(link) and has_chain(puzzle.links, link.follower, link.leader)
@@ -22,7 +27,7 @@ pub spec fn is_sound(hint: Hint, puzzle: Puzzle, takes: [List<Hold>], drawing: [
 }
 
 pub proof fn next_hint_is_sound(
-  hint: Hint,
+  hint: DrawingHint,
   puzzle: Puzzle,
   takes: [List<Hold>],
   drawing: [Link],

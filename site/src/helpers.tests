@@ -180,7 +180,7 @@ pub type Move =
   | check
   | solve
   | set_pause(foot: u8, pause: u8)
-  | hint
+  | pause_hint
   | drawing_hint
   | reset
   | start_over
@@ -204,7 +204,7 @@ pub fn make_move(edit game: Game, move: Move) {
       _ = game.check()
     }
     :set_pause(foot, pause) => game.set_pause(foot % feet, pause % 11)
-    :hint => _ = game.follow_hint()
+    :pause_hint => _ = game.follow_pause_hint()
     :drawing_hint => _ = game.follow_drawing_hint()
     :reset => game.reset_pauses()
     :start_over => game = Game(game.puzzle)

@@ -102,7 +102,12 @@ test "a move that's dropped during the drawing shows and plays nothing of itself
 
 test "a move that's dropped during the tuning shows and plays nothing of itself" {
   control = each(Control.lengthen, :put_back, :hint, :start_over)
-  missed: List<Move> = if each(true, false) { [:set_pause(0, 4)] } else { [:hint, :hint] }
+  missed: List<Move> = if each(true, false) {
+    [:set_pause(0, 4)]
+  } else {
+    [:pause_hint, :pause_hint]
+  }
+
   expect_dropped_silently([:solve, :set_pause(0, 3)], missed, control)
 }
 

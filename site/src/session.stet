@@ -1,7 +1,7 @@
 // The game that's being played, and the player's moves in it.
 import ./doubt { settled_by_each }
+import ./drawing_hints { DrawingHint }
 import ./game { Game, Verdict }
-import ./hints { Hint }
 import ./history { Change, History }
 import ./holds { Holds }
 import ./levels { Level }
@@ -32,7 +32,7 @@ tested claim if @history.steps.last() is some(step) { @game.can_return_to(step.b
 // The answers to the last check, hint and Undo are shown until the player's next move.
 pub var verdict: Verdict? = none
 pub var hinted: Foot? = none
-pub var drawing_hint: Hint? = none
+pub var drawing_hint: DrawingHint? = none
 pub var undone: Change? = none
 
 pub live feet = @game.puzzle.feet()
@@ -160,10 +160,10 @@ pub fn reset_pauses() {
   _ = advance(next, change: :reset)
 }
 
-pub fn follow_hint() {
+pub fn follow_pause_hint() {
   interrupt()
   var next = copy @game
-  foot = next.follow_hint()
+  foot = next.follow_pause_hint()
   if not advance(next, change: foot.map(it => Change.pause(it))) { return }
   @hinted = foot
   if @phase is :rolling { play() }

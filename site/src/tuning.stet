@@ -51,7 +51,7 @@ pub fn Tuning.reset(edit self) {
 
 // Makes one allowed change toward the cure, and returns its foot. Since each hint gets closer, the
 // even roll can be reached from wherever the player has got to.
-pub fn Tuning.follow_hint(edit self) -> Foot? {
+pub fn Tuning.follow_pause_hint(edit self) -> Foot? {
   claim (result is none) == (old @pauses == @cure)
   claim @cure == old @cure and @original == old @original
   claim every foot in 0..@pauses.size { result == foot or @pauses[foot] == (old @pauses)[foot] }

@@ -27,6 +27,6 @@ test "a pause stays between 1 and 9" {
 test "hints reach the cure from anywhere" (changes: List<(u8, u8)>) {
   var tuning = two_wrong()
   for (foot, pause) in changes { tuning.set(foot % 5, pause % 11) }
-  for _ in 0..4 { _ = tuning.follow_hint() }
+  for _ in 0..4 { _ = tuning.follow_pause_hint() }
   expect tuning.pauses == [2, 2, 2, 2]
 }

@@ -25,7 +25,7 @@ pub view TuningPanel() {
     <button disabled={@tuning.changes() == 0} on.click={session.reset_pauses()}>
       <Icon name={icons.undo_2}/>"Put pauses back"
     </button>
-    <button on.click={session.follow_hint()}><Icon name={icons.lightbulb}/>"Hint"</button>
+    <button on.click={session.follow_pause_hint()}><Icon name={icons.lightbulb}/>"Hint"</button>
   </div>
   if not session.game.was_hinted { <p>"Taking a hint costs a star."</p> }
 }

@@ -1,7 +1,7 @@
 // Puts takes, links, objections, hints, undone changes and losses into English.
+import ./drawing_hints { DrawingHint }
 import ./evidence { Objection, Take }
 import ./game { Game }
-import ./hints { Hint }
 import ./history { Change }
 import ./holds { Hold, ticks_held }
 import ./levels { Level }
@@ -55,7 +55,7 @@ pub fn objection_sentence(objection: Objection) -> Text {
   }
 }
 
-pub fn hint_sentence(hint: Hint, pairs_in_doubt: Int) -> Text {
+pub fn drawing_hint_sentence(hint: DrawingHint, pairs_in_doubt: Int) -> Text {
   match hint {
     :erase(link) => "The snails erased “{link_sentence(link)}”, since no drawing that fits your notebook joins those two."
     :draw(link) => "The snails drew “{link_sentence(link)}”, since every drawing that fits your notebook joins those two, directly or through others."

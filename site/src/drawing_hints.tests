@@ -27,9 +27,9 @@ fn follow_to_the_end(edit game: Game) {
 
 test "hints erase, then draw from the head, and then set the snails" {
   var game = drawn(after_hearing(:band(:mabel), "B12"), "AB BC")
-  expect game.follow_drawing_hint() == Hint.erase(link("BC"))
+  expect game.follow_drawing_hint() == DrawingHint.erase(link("BC"))
   for pair in ["CD", "BD", "CE", "BE"] {
-    expect game.follow_drawing_hint() == Hint.draw(link(pair))
+    expect game.follow_drawing_hint() == DrawingHint.draw(link(pair))
   }
 
   sixth = game.follow_drawing_hint()
@@ -40,7 +40,7 @@ test "hints erase, then draw from the head, and then set the snails" {
 test "ruled-out threads go by their follower, and then by the nearest leader" {
   var game = drawn(after_hearing(:band(:maestro), "B9+D10 A4+H15 C19"), "IJ AC AB CE DE BE")
   for pair in ["AB", "AC", "DE", "CE", "BE", "IJ"] {
-    expect game.follow_drawing_hint() == Hint.erase(link(pair))
+    expect game.follow_drawing_hint() == DrawingHint.erase(link(pair))
   }
 }
 
@@ -64,7 +64,7 @@ test "from fresh, hints end in a right drawing after as many takes as the snails
     var game = Game(level.puzzle())
     follow_to_the_end(edit game)
     expect game.check() is :right and game.takes_used() == snails_score(game.puzzle)
-    while game.follow_hint() is not none {}
+    while game.follow_pause_hint() is not none {}
     expect game.stars(level.par()) == [:few_takes, :no_guessing]
   }
 }

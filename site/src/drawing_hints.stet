@@ -5,10 +5,10 @@ import ./holds { Hold }
 import ./snails { are_real, has_doubt, is_new_take, next_take }
 import ./timing { Link }
 
-pub type Hint = erase(link: Link) | draw(link: Link) | listen(holds: List<Hold>) | check
+pub type DrawingHint = erase(link: Link) | draw(link: Link) | listen(holds: List<Hold>) | check
 
 // The first of the four steps that applies.
-pub spec fn is_next(hint: Hint, clues: Clues, drawing: [Link]) -> Bool {
+pub spec fn is_next(hint: DrawingHint, clues: Clues, drawing: [Link]) -> Bool {
   has_wrong = any link in drawing { clues.rule_out(link) }
   has_missing = any pair: Link { is_missing(clues, drawing, pair) }
   match hint {
@@ -24,7 +24,7 @@ pub spec fn is_next(hint: Hint, clues: Clues, drawing: [Link]) -> Bool {
   }
 }
 
-pub fn next_hint(clues: Clues, drawing: [Link]) -> Hint {
+pub fn next_hint(clues: Clues, drawing: [Link]) -> DrawingHint {
   proved require are_real(clues)
   claim is_next(result, clues, drawing)
 
