@@ -122,6 +122,16 @@ test "the verdict is about the take that's replayed, and goes with the next move
   expect caption(tab).ends_with("Join their letters with a thread.")
 }
 
+test "a verdict stays while its take is heard again" {
+  tab = open_tab("/")
+  draw(tab, "AB AC AD")
+  tab.click("Check")
+  verdict = caption(tab)
+  click_all(tab, ["Stop", "Listen"])
+  expect verdict.starts_with("Not quite") and caption(tab) == verdict
+  expect tab.count(css(".wrong")) == 1
+}
+
 test "a second finger that lands on a letter doesn't take the thread from the first" {
   tab = open_tab("/")
   tab.finger_down("Thread A", 30.0, 30.0)

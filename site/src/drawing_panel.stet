@@ -1,6 +1,5 @@
 // The player's threads in words, and the buttons that help with them and check them.
 import icons { Icon }
-import ./pen
 import ./session
 import ./words
 
@@ -35,13 +34,11 @@ pub view DrawingPanel() {
 
 // On a phone these buttons are far below the stage, where their answers are shown.
 fn hint() {
-  pen.cancel()
   session.follow_drawing_hint()
   Window.scroll_into_view("stage")
 }
 
 fn check() {
-  pen.cancel()
   session.check()
   Window.scroll_into_view("stage")
 }

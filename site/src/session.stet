@@ -12,6 +12,12 @@ import ./saving { browser_save }
 import ./snails
 import ./timing { Foot, Link }
 
+pub type Reply =
+  | verdict(verdict: Verdict)
+  | drawing_hint(hint: DrawingHint)
+  | pause_hint(foot: Foot)
+  | undone(change: Change)
+
 pub live save = browser_save(on.outside_change: catch_up())
 
 pub var level = @save.progress.level
@@ -29,11 +35,8 @@ pub live can_undo = not @history.steps.is_empty()
 // The latest step belongs to the game on the screen.
 tested claim if @history.steps.last() is some(step) { @game.can_return_to(step.before) }
 
-// The answers to the last check, hint and Undo are shown until the player's next move.
-pub var verdict: Verdict? = none
-pub var hinted: Foot? = none
-pub var drawing_hint: DrawingHint? = none
-pub var undone: Change? = none
+// How the latest Check, Hint or Undo turned out, which the caption tells until the next move.
+pub var reply: Reply? = none
 
 pub live feet = @game.puzzle.feet()
 pub live phase = @game.phase()
@@ -118,32 +121,34 @@ pub fn replay(number: Size) {
 }
 
 pub fn toggle_link(link: Link) {
-  clear_answers()
+  @reply = none
   var next = copy @game
   next.toggle_link(link)
   _ = advance(next, change: :thread(link))
 }
 
 pub fn check() {
+  pen.cancel()
   var next = copy @game
-  answer = next.check()
+  verdict = next.check()
   if not advance(next) { return }
-  match answer {
+  match verdict {
     :right => replay(0)
     :contradicted(number) | :refuted(number) => replay(number)
   }
 
-  @verdict = answer
+  @reply = :verdict(verdict)
 }
 
 pub fn follow_drawing_hint() {
+  pen.cancel()
   interrupt()
   var next = copy @game
   hint = next.follow_drawing_hint()
   change: Change? = if hint is some(:erase(link) | :draw(link)) { :thread(link) } else { none }
   if not advance(next, change: change) { return }
   if hint is some(:listen(held)) { @holds = Holds.repeating(@game.puzzle.patience, held) }
-  @drawing_hint = hint
+  @reply = hint.map(it => Reply.drawing_hint(it))
 }
 
 pub fn nudge_pause(foot: Foot, ticks: Int) {
@@ -165,7 +170,7 @@ pub fn follow_pause_hint() {
   var next = copy @game
   foot = next.follow_pause_hint()
   if not advance(next, change: foot.map(it => Change.pause(it))) { return }
-  @hinted = foot
+  @reply = foot.map(it => Reply.pause_hint(it))
   if @phase is :rolling { play() }
 }
 
@@ -174,17 +179,13 @@ pub fn undo() {
   pen.cancel()
 
   // The fill that's playing depends on the pauses, but not on the threads.
-  if @phase is :tuning { interrupt() } else { clear_answers() }
-  if advance(next) { @undone = @history.pop() }
+  if @phase is :tuning { interrupt() } else { @reply = none }
+  if advance(next) { @reply = @history.pop().map(it => Reply.undone(it)) }
 }
 
 fn interrupt() {
   player.stop()
-  clear_answers()
-}
-
-fn clear_answers() {
-  (@verdict, @hinted, @drawing_hint, @undone) = (none, none, none, none)
+  @reply = none
 }
 
 pub fn play_or_stop() {
@@ -194,7 +195,9 @@ pub fn play_or_stop() {
 fn play() {
   match @phase {
     :mapping => {
-      (@drawing_hint, @undone) = (none, none)
+      // A take is a move, so it ends a reply. But a verdict is about the take that's set up, and
+      // stays while the player hears that again.
+      if @reply is not some(:verdict(_)) { @reply = none }
       var next = copy @game
       next.listen(@holds)
       if advance(next) {

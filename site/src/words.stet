@@ -1,13 +1,14 @@
-// Puts takes, links, objections, hints, undone changes and losses into English.
+// Puts takes, links, objections, verdicts, hints, undone changes and losses into English.
+import ./answer { needed_links }
 import ./drawing_hints { DrawingHint }
 import ./evidence { Objection, Take }
-import ./game { Game }
+import ./game { Game, Verdict }
 import ./history { Change }
 import ./holds { Hold, ticks_held }
 import ./levels { Level }
 import ./notation { letter }
 import ./progress { Loss }
-import ./timing { Link }
+import ./timing { Foot, Link }
 
 pub fn listed(items: [Text]) -> Text {
   if items.size < 2 { return items.join("") }
@@ -55,6 +56,24 @@ pub fn objection_sentence(objection: Objection) -> Text {
   }
 }
 
+// `game` is as Check left it.
+pub fn verdict_sentence(verdict: Verdict, level: Level, game: Game) -> Text {
+  match verdict {
+    :right => {
+      has_idle = needed_links(game.puzzle.links) != game.puzzle.links
+      aside = if has_idle { " A dotted thread is real too, but could never be heard." } else { "" }
+      "That’s how {level.title()} does it!{aside} Now cure the stumble."
+    }
+    :contradicted(number) => "Not yet: look at this take again. {first_objection(game, number)}"
+    :refuted(number) =>
+      "Not quite, and {level.title()} plays a new take to show why. {first_objection(game, number)}"
+  }
+}
+
+fn first_objection(game: Game, take_number: Size) -> Text {
+  objection_sentence(game.objections_from(take_number)[0])
+}
+
 pub fn drawing_hint_sentence(hint: DrawingHint, pairs_in_doubt: Int) -> Text {
   match hint {
     :erase(link) => "The snails erased “{link_sentence(link)}”, since no drawing that fits your notebook joins those two."
@@ -63,6 +82,11 @@ pub fn drawing_hint_sentence(hint: DrawingHint, pairs_in_doubt: Int) -> Text {
     :check =>
       "Nothing’s in doubt, and your threads join just the pairs that are certain. Press Check."
   }
+}
+
+// `game` is as the hint left it.
+pub fn pause_hint_sentence(foot: Foot, game: Game) -> Text {
+  "The snails set {letter(foot)}’s pause to {game.tuning.pauses[foot]}."
 }
 
 // `game` is as Undo left it.
