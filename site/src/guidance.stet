@@ -4,9 +4,9 @@ import ./answer { has_chain, implies }
 import ./certainty { settled_pairs_are_never_wrong }
 import ./doubt { Clues }
 import ./drawing_hints { DrawingHint, is_next }
-import ./holds { Hold }
+import ./holds { Hold, patience_for }
 import ./puzzle { Puzzle }
-import ./snails { is_playable, patience_for, repertoire }
+import ./snails { is_playable, repertoire }
 import ./timing { Link }
 
 pub spec fn is_sound(

@@ -8,6 +8,9 @@ pub Hold is Json
 // The most ticks that a centipede can be held for in one take. Two holds have to share them.
 pub type Patience = Int where it >= 2
 
+// The snails share as many ticks as the original lasts.
+pub fn patience_for(original: [Int]) -> Patience { max(original.max() else 0, 2) }
+
 // At most two feet are held, each by one snail, and their ticks add up to no more than the limit.
 pub spec fn are_within(held: [Hold], patience: Int) -> Bool {
   held.size <= 2

@@ -1,4 +1,4 @@
-// The band: seven centipedes that teach the game, and any number of wild ones.
+// Every centipede: the band, which teaches the game, and the wild ones, which go by number.
 import json { Json }
 import ./notation { links_of }
 import ./puzzle { Puzzle }
@@ -26,7 +26,9 @@ table pauses_of(drummer: Drummer) -> (List<Int>, List<Int>) {
   :maestro => ([5, 2, 6, 2, 5, 4, 5, 1, 6, 4], [4, 2, 6, 2, 6, 4, 4, 2, 6, 4])
 }
 
-pub type WildNumber = Int where 1 <= it <= 9999
+pub const wild_count = 9999
+
+pub type WildNumber = Int where 1 <= it <= wild_count
 pub type Level = band(drummer: Drummer) | wild(number: WildNumber)
 pub Drummer is Json
 pub Level is Json

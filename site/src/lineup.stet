@@ -2,7 +2,7 @@
 import icons { Icon }
 import widgets/tabs
 import ./dice { Dice }
-import ./levels { Drummer, Level, WildNumber }
+import ./levels { Drummer, Level, WildNumber, wild_count }
 import ./session
 
 pub view Lineup() {
@@ -48,7 +48,7 @@ pub view WildPicker(number: WildNumber) {
     <button type="button" on.click={choose(random_wild())}>
       <Icon name={icons.dices}/>"Another"
     </button>
-    if @wanted is none { <small>"From 1 to 9999"</small> }
+    if @wanted is none { <small>"From 1 to {wild_count}"</small> }
   </form>
 }
 
@@ -67,7 +67,7 @@ fn next_level() -> Level {
   random_wild()
 }
 
-fn random_wild() -> Level { :wild(1 + Dice.below(9999)) }
+fn random_wild() -> Level { :wild(1 + Dice.below(wild_count)) }
 
 fn choose(level: Level) {
   session.open(level)

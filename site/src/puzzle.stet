@@ -1,5 +1,5 @@
 // One centipede's fill. A Puzzle can't be made unless it can be solved.
-import ./holds { Hold, Patience, are_within, held_pauses, held_times }
+import ./holds { Hold, Patience, are_within, held_pauses, held_times, patience_for }
 import ./roll { is_even, is_roll }
 import ./timing { Link, keeps_time, strike_times }
 
@@ -39,7 +39,7 @@ pub fn Puzzle.checked(links: [Link], pauses: [Int], cure: [Int]) -> Puzzle? {
   times = strike_times(links, pauses)
   cured_times = strike_times(links, cure)
   if is_even(times) or not is_even(cured_times) { return none }
-  Puzzle { links, pauses, times, cure, cured_times, patience: max(try times.max(), 2) }
+  Puzzle { links, pauses, times, cure, cured_times, patience: patience_for(times) }
 }
 
 pub fn Puzzle.feet(self) -> Size { @pauses.size }

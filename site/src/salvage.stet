@@ -195,9 +195,10 @@ fn Progress.salvaged(wreck: Wreck) -> Progress {
     }
   }
 
+  fresh = Progress()
   Progress {
-    level: wreck.level else :band(:pip),
-    last_wild: wreck.last_wild else 1,
+    level: wreck.level else fresh.level,
+    last_wild: wreck.last_wild else fresh.last_wild,
     entries,
     losses,
   }

@@ -4,7 +4,7 @@ import random
 import ./certainty { can_be_drawn, long_hold_settles }
 import ./doubt { Clues }
 import ./evidence { Take }
-import ./holds { Hold, are_within, held_times }
+import ./holds { Hold, are_within, held_times, patience_for }
 import ./puzzle { Puzzle }
 import ./timing { Foot, Link, cue_time }
 
@@ -26,9 +26,6 @@ fn imagine(clues: Clues) -> List<Imagined> {
 
   imagined
 }
-
-// The snails share as many ticks as the original lasts.
-pub fn patience_for(original: [Int]) -> Int { max(original.max() else 0, 2) }
 
 // A take that the player could set up, written as the notebook would have it.
 pub spec fn is_playable(holds: [Hold], original: [Int]) -> Bool {

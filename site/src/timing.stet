@@ -45,7 +45,7 @@ pub spec fn last_leader(links: [Link], times: [Int], foot: Int) -> Int {
   if link.follower == foot { max(others, times[link.leader]) } else { others }
 }
 
-// The timing that any links would give, for proofs about a drawing, which the page never plays.
+// The timing that any links and pauses give. Claims use it for a drawing, and for the tuned fill.
 pub spec fn timing_of(links: [Link], pauses: [Int]) -> [Int] {
   claim keeps_time(links, pauses, result)
 
