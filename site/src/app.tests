@@ -1,8 +1,35 @@
 // The page as a whole: its welcome, its keys, a phone and random play.
-import test_tabs { css, open_tab }
-import ./helpers { SilentSpeaker, caption, click_all, drum_times, sounding, threads }
+import test_tabs { css, open_tab, wait }
+import ./helpers {
+  SilentSpeaker, caption, click_all, doubt_shown, draw, drum_times, honored, marks, open_name,
+  pauses, sounding, threads,
+}
 
 with test_tabs, Speaker = SilentSpeaker {}
+
+test "README.md's example works as it's written" {
+  tab = open_tab("/")
+  expect open_name(tab) == "Pip" and marks(tab, ".ghost-beat") == [2, 4, 7, 9]
+  tab.click("Hold C")
+  tab.type("Ticks to hold C", "9")
+  tab.click("Listen")
+  wait(3s)
+  expect tab.texts(css(".lateness")) == ["on time", "on time", "9 late", "9 late"]
+
+  click_all(tab, ["Hold C", "Hold A", "Hold B"])
+  tab.type("Ticks to hold A", "1")
+  tab.type("Ticks to hold B", "8")
+  tab.click("Listen")
+  wait(3s)
+  expect tab.texts(css(".lateness")) == ["1 late", "9 late", "1 late", "1 late"]
+  expect doubt_shown(tab) == "Nothing in doubt"
+
+  draw(tab, "AB AC CD")
+  tab.click("Check")
+  expect pauses(tab) == "2 2 5 2"
+  tab.click("Shorten C")
+  expect marks(tab, ".beat") == [2, 4, 6, 8] and honored(tab) == ["Pip 3 stars Crown"]
+}
 
 test "the caption leads a newcomer through the first take" {
   tab = open_tab("/")
